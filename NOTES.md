@@ -1,0 +1,19 @@
+# Notes
+
+## Open questions about the spec
+
+SPEC.md is a short brief, so these were decided here. The owner may want them otherwise.
+
+- **Is it one threat a game, or one a round?** One a round. A threat that hasn't fired lapses when the dog shakes.
+- **Can a threat set off another?** Yes, since the brief speaks of chains. What a threat makes its maker do is judged like any move of theirs.
+- **What if a threat fires and there's nothing for it to do,** such as no washing to aim at? It still fires, does nothing, and is spent.
+
+## Rules that must always hold
+
+1. A threat fires exactly when its stated condition is met, even if that hurts its maker.
+2. No threat fires twice, so every chain ends.
+3. I see every threat before I make a move that could set it off. Nobody posts two in a round, or takes one back.
+4. Spray stops at the first garment in its path, and whatever hangs behind that stays dry.
+5. Only dry laundry on the line scores, and it scores for its owner.
+6. Nobody else handles my washing, and none of it is lost or doubled.
+7. A mistyped or illegal command costs me nothing, and the computer neighbors play by the same rules as I do.
