@@ -1,0 +1,77 @@
+// The drying yard: what hangs where, what the dog's spray reaches, and what stays dry.
+
+pub const lane_count = 5
+pub const line_count = 3
+
+// Lanes run away from the dog, and the washing lines cross them. Line 0 is the nearest to him.
+pub type Lane = Int where 0 <= it < lane_count
+pub type Line = Int where 0 <= it < line_count
+pub data Peg { lane: Lane, line: Line }
+
+// Every peg, lane by lane, from front to back.
+pub const all_pegs: List<Peg> = List.filled_by(lane_count * line_count, at => Peg {
+  lane: at / line_count,
+  line: at % line_count,
+})
+
+pub table Neighbor | next: Neighbor {
+  you              | :bea
+  bea              | :cal
+  cal              | :you
+}
+
+pub table Kind | worth: Int {
+  sheet        | 3
+  shirt        | 2
+  sock         | 1
+}
+
+pub data Garment { owner: Neighbor, kind: Kind }
+
+pub data Yard { lanes: [[Garment?; line_count]; lane_count], dog: Lane }
+
+pub fn Yard.new(dog: Lane) -> Yard { Yard { lanes: [[none; line_count]; lane_count], dog } }
+
+pub fn Yard.at(self, peg: Peg) -> Garment? { @lanes[peg.lane][peg.line] }
+
+// The dog sprays up his own lane and the lane on each side of it.
+pub fn Yard.is_sprayed(self, lane: Lane) -> Bool { (lane - @dog).abs() <= 1 }
+
+// Returns whether anything hangs between this peg and the dog's end of its lane.
+pub fn Yard.is_sheltered(self, peg: Peg) -> Bool {
+  @lanes[peg.lane][..peg.line].any(garment => garment is not none)
+}
+
+// Returns whether a garment hangs here that the dog would soak if he shook now.
+pub fn Yard.is_soaked(self, peg: Peg) -> Bool {
+  // The spray hits the first garment in each of its three lanes, and nothing else.
+  claim result
+    == (@dog - 1 <= peg.lane <= @dog + 1
+      and @lanes[peg.lane].find_where(garment => garment is not none) == peg.line)
+
+  @at(peg) is not none and @is_sprayed(peg.lane) and not @is_sheltered(peg)
+}
+
+// Whatever hangs behind another garment stays dry, wherever the dog is.
+pub proof fn spray_never_passes_a_garment(yard: Yard, front: Peg, back: Peg) {
+  require front.lane == back.lane and front.line < back.line and yard.at(front) is not none
+  claim not yard.is_soaked(back)
+}
+
+// The lines nearest the dog get the most sun, so there's a reason to risk them.
+pub fn sunshine(line: Line) -> Int { line_count - line }
+
+pub fn points(kind: Kind, line: Line) -> Int { kind.worth * sunshine(line) }
+
+// What this peg would earn this neighbor if the dog shook now.
+fn Yard.points_at(self, peg: Peg, owner: Neighbor) -> Int {
+  // Only the neighbor's own dry laundry scores, and all of it does.
+  claim result >= 0
+  claim (result > 0) == (@at(peg)?.owner == owner and not @is_soaked(peg))
+
+  garment = @at(peg) else return 0
+  if garment.owner == owner and not @is_soaked(peg) { points(garment.kind, peg.line) } else { 0 }
+}
+
+// What this neighbor would score if the dog shook now.
+pub fn Yard.dry_points(self, owner: Neighbor) -> Int { all_pegs.sum(peg => @points_at(peg, owner)) }
