@@ -7,9 +7,10 @@ pub fn peg(name: Str) -> Peg {
   Peg { lane: lane(Char(name[0])), line: Int(name[1]) - Int('1') }
 }
 
-// Each entry is a peg, an owner and a kind, as in "a1 bea sock".
+// Each entry is a peg, an owner and a kind, as in "a1 bea sock". Each basket has a sheet and a
+// shirt.
 pub fn sketch(dog: Char, washing: [Str]) -> Yard {
-  var drawn = Yard.new(lane(dog))
+  var drawn = Yard.new(lane(dog), [1, 1, 0])
   for entry in washing {
     [place, owner, kind] = entry.words().list() else panic("an entry has three words")
     drawn.lanes[peg(place).lane][peg(place).line] = Garment {

@@ -28,11 +28,23 @@ pub table Kind | worth: Int {
 
 pub data Garment { owner: Neighbor, kind: Kind }
 
-pub data Yard { lanes: [[Garment?; line_count]; lane_count], dog: Lane }
+// How many garments of each kind there are, in the order of `Kind.all`.
+pub type Basket = [u8; 3]
 
-pub fn Yard.new(dog: Lane) -> Yard { Yard { lanes: [[none; line_count]; lane_count], dog } }
+pub data Yard { lanes: [[Garment?; line_count]; lane_count], baskets: [Basket; 3], dog: Lane }
+
+// Everyone starts with the same washing.
+pub fn Yard.new(dog: Lane, basket: Basket) -> Yard {
+  Yard { lanes: [[none; line_count]; lane_count], baskets: [basket; 3], dog }
+}
+
+pub fn Yard.in_basket(self, garment: Garment) -> Int {
+  @baskets[Int(garment.owner)][Int(garment.kind)]
+}
 
 pub fn Yard.at(self, peg: Peg) -> Garment? { @lanes[peg.lane][peg.line] }
+
+pub fn Yard.is_owned_by(self, peg: Peg, owner: Neighbor) -> Bool { @at(peg)?.owner == owner }
 
 // The dog sprays up his own lane and the lane on each side of it.
 pub fn Yard.is_sprayed(self, lane: Lane) -> Bool { (lane - @dog).abs() <= 1 }
