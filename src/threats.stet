@@ -1,0 +1,87 @@
+// What a threat says: which deeds meet its condition, and what it then makes its maker do.
+import ./moves { Move, is_legal }
+import ./yard { Neighbor, Peg, Yard, all_pegs, points }
+
+// Each is something that the target does to the maker of the threat.
+pub type Condition =
+  | uncovers  // leaves a sheltered garment of the maker's with nothing in front
+  | splashes  // puts a dry garment of the maker's in the way of the spray
+  | hides     // pegs a garment somewhere behind one of the maker's
+  | throws    // throws the ball, wherever it lands
+
+// Each is something that the maker then has to do to the target.
+pub type Penalty =
+  | throw  // throw the ball at the target's best garment that has no shelter
+  | unpeg  // take down a garment that's the only shelter of one of the target's
+
+pub data Threat { target: Neighbor, condition: Condition, penalty: Penalty }
+
+// A move that was made, by choice or under a threat, with the yard on each side of it.
+pub data Deed { actor: Neighbor, move: Move, before: Yard, after: Yard }
+
+pub fn Threat.is_met(self, maker: Neighbor, deed: Deed) -> Bool {
+  // Only the neighbor who was named can set a threat off.
+  claim if result { deed.actor == @target }
+
+  deed.actor == @target and match @condition {
+    :uncovers => all_pegs.any(peg => deed.uncovers(peg, maker))
+    :splashes => all_pegs.any(peg => deed.splashes(peg, maker))
+    :hides => all_pegs.any(peg => deed.hides_behind(peg, maker))
+    :throws => deed.move is :throw(_)
+  }
+}
+
+fn Deed.uncovers(self, peg: Peg, owner: Neighbor) -> Bool {
+  @before.is_owned_by(peg, owner) and @before.is_sheltered(peg) and not @after.is_sheltered(peg)
+}
+
+fn Deed.splashes(self, peg: Peg, owner: Neighbor) -> Bool {
+  @before.is_owned_by(peg, owner) and not @before.is_soaked(peg) and @after.is_soaked(peg)
+}
+
+fn Deed.hides_behind(self, peg: Peg, owner: Neighbor) -> Bool {
+  @move is :hang(_, to) | :shift(_, to)
+    and to.lane == peg.lane
+    and to.line > peg.line
+    and @after.is_owned_by(peg, owner)
+}
+
+// The move that this threat forces on its maker, which is a pass if it has nothing to act on.
+// It never looks at what the move would cost the maker.
+pub fn Threat.forced_move(self, maker: Neighbor, yard: Yard) -> Move {
+  claim is_legal(yard, maker, result)
+
+  match @penalty {
+    :throw => {
+      aim = best_garment(yard, @target, peg => not yard.is_sheltered(peg)) else return :pass
+      :throw(aim.lane)
+    }
+    :unpeg => {
+      aim = best_garment(yard, @target, peg => only_shelter(yard, peg, maker) is not none)
+        else return :pass
+      :unpeg(only_shelter(yard, aim, maker) else panic("it was chosen for having this shelter"))
+    }
+  }
+}
+
+// Finds the owner's highest-scoring garment among the pegs that qualify. The earliest lane wins
+// ties.
+fn best_garment(yard: Yard, owner: Neighbor, qualifies: fn(Peg) -> Bool) -> Peg? {
+  var best: Peg? = none, most = 0
+  for peg in all_pegs {
+    garment = yard.at(peg) else continue
+    if garment.owner == owner and points(garment.kind, peg.line) > most and qualifies(peg) {
+      best = peg
+      most = points(garment.kind, peg.line)
+    }
+  }
+
+  best
+}
+
+// Finds the garment in front of this peg, if there's just one and it's this owner's.
+fn only_shelter(yard: Yard, peg: Peg, owner: Neighbor) -> Peg? {
+  in_front = yard.lanes[peg.lane][..peg.line]
+  if in_front.count(garment => garment is not none) != 1 { return none }
+  Peg { lane: peg.lane, line: try in_front.find_where(garment => garment?.owner == owner) }
+}
