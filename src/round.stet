@@ -1,0 +1,163 @@
+// One round, from the first turn to the shake. Only this module can post a threat or fire one.
+import ./moves { Move, after_move, is_legal, refusal }
+import ./threats { Deed, Threat }
+import ./yard { Neighbor, Yard }
+
+pub const turns_each = 4
+
+// What has become of a neighbor's one threat.
+pub type Pledge = unposted | armed(Threat) | fired(Threat)
+
+pub type PostRefusal = already_posted | against_self
+
+pub type Round {
+  pub readonly yard: Yard,
+  pub readonly mover: Neighbor,
+  pub readonly turns_left: Size,
+  pledges: [Pledge; 3],
+}
+
+pub fn Round.new(yard: Yard, starter: Neighbor, turns: Size = 3 * turns_each) -> Round {
+  claim every maker: Neighbor { result.pledge(maker) == :unposted }
+
+  Round { yard, mover: starter, turns_left: turns, pledges: [:unposted; 3] }
+}
+
+pub fn Round.pledge(self, maker: Neighbor) -> Pledge { @pledges[Int(maker)] }
+
+pub fn Round.is_over(self) -> Bool { @turns_left == 0 }
+
+// Posts the mover's threat. It's still their turn afterward.
+pub fn Round.post(edit self, threat: Threat) {
+  // Each neighbor posts once, and can't replace a threat or rearm one that has fired.
+  claim succeeds == ((old self).pledge(@mover) == :unposted and threat.target != @mover)
+  claim if fails { self == old self }
+  claim if succeeds { @pledge(@mover) == :armed(threat) }
+  claim every other: Neighbor {
+    if other != @mover { @pledge(other) == (old self).pledge(other) }
+  }
+
+  claim self == Round { ..old self, pledges: @pledges }
+
+  if @pledge(@mover) is not :unposted { fail PostRefusal.already_posted }
+  if threat.target == @mover { fail PostRefusal.against_self }
+  @pledges[Int(@mover)] = :armed(threat)
+}
+
+// Makes the mover's move, and fires the threats that follow from it. Returns the move itself, and
+// then the forced move of each threat that fired, in order.
+pub fn Round.play(edit self, move: Move) -> List<Deed> {
+  require not @is_over()
+
+  // Every legal move is accepted, and any other changes nothing.
+  claim succeeds == is_legal(old @yard, old @mover, move)
+  claim if fails { self == old self }
+
+  // Every chain ends, after three threats at the most.
+  claim terminates
+  claim if succeeds { 1 <= result.size <= 4 }
+
+  // A threat fires once if it was armed before the move and some deed met its condition, and
+  // otherwise not at all. Firing spends it, and nothing else happens to any threat.
+  claim if succeeds {
+    every maker: Neighbor {
+      if (old self).pledge(maker) is :armed(threat)
+          and result.any(deed => threat.is_met(maker, deed)) {
+        firings(result, maker) == 1 and @pledge(maker) == :fired(threat)
+      } else {
+        firings(result, maker) == 0 and @pledge(maker) == (old self).pledge(maker)
+      }
+    }
+  }
+
+  // The deeds tell the whole story: the yard changes by them and in no other way.
+  claim if succeeds {
+    is_chain(old self, move, result) and @yard == result[result.size - 1].after
+  }
+
+  claim if succeeds {
+    @mover == (old @mover).next and @turns_left == old @turns_left - 1
+  }
+
+  if refusal(@yard, @mover, move) is some(reason) { fail reason }
+  var deeds: List<Deed> = [perform(@yard, @mover, move)]
+  while @next_to_fire(deeds) is some((maker, threat)) {
+    invariant is_chain(old self, move, deeds)
+    invariant deeds.size + @armed_count() == 1 + (old self).armed_count()
+    invariant every other: Neighbor {
+      if @pledge(other) == (old self).pledge(other) {
+        firings(deeds, other) == 0
+      } else {
+        (old self).pledge(other) is :armed(spent)
+          and @pledge(other) == :fired(spent)
+          and firings(deeds, other) == 1
+          and deeds.any(deed => spent.is_met(other, deed))
+      }
+    }
+
+    decreases @armed_count()
+
+    yard = deeds[deeds.size - 1].after
+    @pledges[Int(maker)] = :fired(threat)
+    deeds.push(perform(yard, maker, threat.forced_move(maker, yard)))
+  }
+
+  @yard = deeds[deeds.size - 1].after
+  @mover = @mover.next
+  @turns_left -= 1
+  deeds
+}
+
+fn perform(yard: Yard, actor: Neighbor, move: Move) -> Deed {
+  proved require is_legal(yard, actor, move)
+
+  Deed { actor, move, before: yard, after: after_move(yard, actor, move) }
+}
+
+// Finds an armed threat whose condition any of these deeds has met, so a threat that's waiting
+// behind another still fires if that one undoes the offense. Going round from whoever acted last
+// fires threats in the order that they were set off.
+fn Round.next_to_fire(self, deeds: [Deed]) -> (Neighbor, Threat)? {
+  require not deeds.is_empty()
+  claim if result is some((maker, threat)) {
+    @pledge(maker) == :armed(threat) and deeds.any(deed => threat.is_met(maker, deed))
+  } else {
+    every maker: Neighbor {
+      if @pledge(maker) is :armed(threat) { not deeds.any(deed => threat.is_met(maker, deed)) }
+    }
+  }
+
+  last = deeds[deeds.size - 1].actor
+  for maker in [last.next, last.next.next, last] {
+    if @pledge(maker) is :armed(threat) and deeds.any(deed => threat.is_met(maker, deed)) {
+      return (maker, threat)
+    }
+  }
+
+  none
+}
+
+spec fn Round.armed_count(self) -> Int { @pledges.count(pledge => pledge is :armed(_)) }
+
+spec fn firings(deeds: [Deed], maker: Neighbor) -> Int {
+  if deeds.is_empty() { 0 } else { deeds[1..].count(deed => deed.actor == maker) }
+}
+
+// The first deed is the chosen move. Each later one is the stated penalty of a threat that was
+// armed at the start, and comes after a deed that met its condition.
+spec fn is_chain(start: Round, move: Move, deeds: [Deed]) -> Bool {
+  deeds.size >= 1
+    and deeds[0].actor == start.mover
+    and deeds[0].move == move
+    and deeds[0].before == start.yard
+    and (every deed in deeds {
+      is_legal(deed.before, deed.actor, deed.move)
+        and deed.after == after_move(deed.before, deed.actor, deed.move)
+    })
+    and every at in 1..deeds.size {
+      deeds[at].before == deeds[at - 1].after
+        and start.pledge(deeds[at].actor) is :armed(threat)
+        and deeds[..at].any(cause => threat.is_met(deeds[at].actor, cause))
+        and deeds[at].move == threat.forced_move(deeds[at].actor, deeds[at].before)
+    }
+}
