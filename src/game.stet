@@ -1,0 +1,42 @@
+// A whole game: the deal for each round, the shake that ends it, and the totals.
+import random
+import ./round { Round }
+import ./yard { Basket, Neighbor, Yard, lane_count }
+
+// The last move of a round is a strong one, so each neighbor gets it once.
+pub const round_count = 3
+
+// A game uses these washes in a random order. Each is a count of sheets, shirts and socks.
+const washes: List<Basket> = [[1, 1, 1], [2, 0, 1], [1, 2, 0], [2, 1, 0], [1, 0, 2]]
+
+pub type Game { openings: List<Round>, pub readonly rounds_played: Size, totals: [Int; 3] }
+
+pub fn Game.new(seed: u64) -> Game {
+  var rng = random.new(seed), openings = List<Round>(), starter = Neighbor.you
+  for wash in rng.sample(washes, round_count) {
+    openings.push(Round(Yard(rng.below(lane_count), wash), starter))
+    starter = starter.next
+  }
+
+  Game { openings, rounds_played: 0, totals: [0; 3] }
+}
+
+// The start of the next round, or none once the game is over.
+pub fn Game.next_round(self) -> Round? { @openings.get(@rounds_played) }
+
+pub fn Game.shake(edit self, finished: Round) {
+  require finished.is_over()
+  claim every owner: Neighbor {
+    @score(owner) == (old self).score(owner) + finished.yard.dry_points(owner)
+  }
+
+  for owner in Neighbor.all { @totals[Int(owner)] += finished.yard.dry_points(owner) }
+  @rounds_played += 1
+}
+
+pub fn Game.score(self, owner: Neighbor) -> Int { @totals[Int(owner)] }
+
+// Those with the highest score. A tie is shared.
+pub fn Game.leaders(self) -> List<Neighbor> {
+  Neighbor.all.filter(one => Neighbor.all.all(other => @score(one) >= @score(other)))
+}
