@@ -1,0 +1,63 @@
+// Predicts the next few moves, supposing that each neighbor does what's best for themselves. It
+// plays them on copies of the real round, so it sees just the threats that everyone can see.
+import ./moves { Move, legal_moves }
+import ./round { Round }
+import ./yard { Neighbor, Peg, all_pegs, points }
+
+// The mover's own move, and one reply from each of the others.
+const horizon = 3
+
+// How many of the moves that look best at first sight are followed further.
+const shortlist_size = 8
+
+pub data Forecast {
+  moves: List<Move>,  // one for each turn, starting with the mover's
+  prospects: [Int; 3],
+}
+
+// How far this neighbor ends up ahead of the average of the other two, in quarters of a point.
+pub fn Forecast.lead(self, who: Neighbor) -> Int { lead(@prospects, who) }
+
+fn lead(prospects: [Int; 3], who: Neighbor) -> Int { 3 * prospects[Int(who)] - prospects.sum() }
+
+// Predicts the mover's best move, and what follows from it.
+pub fn forecast(round: Round, turns: Int = horizon) -> Forecast {
+  if turns == 0 or round.is_over() { return Forecast { moves: [], prospects: prospects(round) } }
+
+  var moves = legal_moves(round.yard, round.mover)
+    .map(move => (move, lead(prospects(after(round, move)), round.mover)))
+  moves.sort_by_int(((_, first_sight)) => -first_sight)
+  moves.first_items(if turns == 1 { 1 } else { shortlist_size })
+      .map(((move, _)) => forecast_after(round, move, turns))
+      .min_by(line => -line.lead(round.mover))
+    else panic("passing is always legal")
+}
+
+// Predicts what follows if the mover makes this legal move.
+pub fn forecast_after(round: Round, move: Move, turns: Int = horizon) -> Forecast {
+  var line = forecast(after(round, move), turns - 1)
+  line.moves.insert(0, move)
+  line
+}
+
+fn after(take round: Round, move: Move) -> Round {
+  _ = round.play(move) catch _ { panic("only legal moves are tried") }
+  round
+}
+
+// What each neighbor can hope to score, in halves of a point. While the dog may still move, a
+// dry garment with no shelter counts for half.
+fn prospects(round: Round) -> [Int; 3] {
+  var totals = [0; 3]
+  for peg in all_pegs {
+    garment = round.yard.at(peg) else continue
+    totals[Int(garment.owner)] += points(garment.kind, peg.line) * halves(round, peg)
+  }
+
+  totals
+}
+
+fn halves(round: Round, peg: Peg) -> Int {
+  if round.yard.is_soaked(peg) { return 0 }
+  if round.is_over() or round.yard.is_sheltered(peg) { 2 } else { 1 }
+}
