@@ -5,6 +5,7 @@
 SPEC.md is a short brief, so these were decided here. The owner may want them otherwise.
 
 - **Is it one threat a game, or one a round?** One a round. A threat that hasn't fired lapses when the dog shakes.
+- **When may it be posted?** On its maker's turn, before their move, and only against a neighbor who still has a turn to come. Without that last part, whoever moves last can cancel any threat with one of their own.
 - **Can a threat set off another?** Yes, since the brief speaks of chains. What a threat makes its maker do is judged like any move of theirs.
 - **What if a threat fires and there's nothing for it to do,** such as no washing to aim at? It still fires, does nothing, and is spent.
 

@@ -8,7 +8,7 @@ pub const turns_each = 4
 // What has become of a neighbor's one threat.
 pub type Pledge = unposted | armed(Threat) | fired(Threat)
 
-pub type PostRefusal = already_posted | against_self
+pub type PostRefusal = already_posted | against_self | too_late(Neighbor)
 
 pub type Round {
   pub readonly yard: Yard,
@@ -27,10 +27,26 @@ pub fn Round.pledge(self, maker: Neighbor) -> Pledge { @pledges[Int(maker)] }
 
 pub fn Round.is_over(self) -> Bool { @turns_left == 0 }
 
+// Returns why the mover can't threaten this neighbor now, or none if they can.
+pub fn Round.post_refusal(self, target: Neighbor) -> PostRefusal? {
+  if @pledge(@mover) is not :unposted { return :already_posted }
+  if target == @mover { return :against_self }
+  if @turns_until(target) >= @turns_left { return :too_late(target) }
+  none
+}
+
+pub fn Round.turns_until(self, neighbor: Neighbor) -> Int {
+  if neighbor == @mover { 0 } else if neighbor == @mover.next { 1 } else { 2 }
+}
+
 // Posts the mover's threat. It's still their turn afterward.
 pub fn Round.post(edit self, threat: Threat) {
-  // Each neighbor posts once, and can't replace a threat or rearm one that has fired.
-  claim succeeds == ((old self).pledge(@mover) == :unposted and threat.target != @mover)
+  // Each neighbor posts once, and can't replace a threat or rearm one that has fired. Its target
+  // must have a turn to come, or the last mover could answer every threat and not be answered.
+  claim succeeds
+    == ((old self).pledge(@mover) == :unposted
+      and (threat.target == @mover.next and @turns_left >= 2
+        or threat.target == @mover.next.next and @turns_left >= 3))
   claim if fails { self == old self }
   claim if succeeds { @pledge(@mover) == :armed(threat) }
   claim every other: Neighbor {
@@ -39,8 +55,7 @@ pub fn Round.post(edit self, threat: Threat) {
 
   claim self == Round { ..old self, pledges: @pledges }
 
-  if @pledge(@mover) is not :unposted { fail PostRefusal.already_posted }
-  if threat.target == @mover { fail PostRefusal.against_self }
+  if @post_refusal(threat.target) is some(reason) { fail reason }
   @pledges[Int(@mover)] = :armed(threat)
 }
 

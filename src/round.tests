@@ -74,3 +74,11 @@ test "nobody threatens themselves, and an illegal move doesn't use the turn" {
   expect round.play(:hang(:sock, peg("a1"))) fails :not_in_basket(:sock)
   expect round == Round(sketch('a', []), :you)
 }
+
+test "a threat needs its target to have a turn to come" {
+  var round = Round(sketch('a', []), :you, turns: 2)
+  expect round.post(threat(:cal, :throws, :throw)) fails PostRefusal.too_late(:cal)
+  round.post(threat(:bea, :throws, :throw))
+  _ = round.play(:pass)
+  expect round.post(threat(:you, :throws, :throw)) fails PostRefusal.too_late(:you)
+}
