@@ -6,8 +6,17 @@ import ./yard { Basket, Neighbor, Yard, lane_count }
 // The last move of a round is a strong one, so each neighbor gets it once.
 pub const round_count = 3
 
-// A game uses these washes in a random order. Each is a count of sheets, shirts and socks.
-const washes: List<Basket> = [[1, 1, 1], [2, 0, 1], [1, 2, 0], [2, 1, 0], [1, 0, 2]]
+// Each round uses a different one of these counts of sheets, shirts and socks. With three garments
+// there's a turn to spare, and with four a throw means leaving one in the basket.
+const washes: List<Basket> = [
+  [1, 1, 1],
+  [2, 0, 1],
+  [1, 2, 0],
+  [2, 1, 0],
+  [1, 1, 2],
+  [2, 0, 2],
+  [2, 1, 1],
+]
 
 pub type Game { openings: List<Round>, pub readonly rounds_played: Size, totals: [Int; 3] }
 

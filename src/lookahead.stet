@@ -15,7 +15,7 @@ pub data Forecast {
   prospects: [Int; 3],
 }
 
-// How far this neighbor ends up ahead of the average of the other two, in quarters of a point.
+// How far this neighbor ends up ahead of the average of the other two, in eighths of a point.
 pub fn Forecast.lead(self, who: Neighbor) -> Int { lead(@prospects, who) }
 
 fn lead(prospects: [Int; 3], who: Neighbor) -> Int { 3 * prospects[Int(who)] - prospects.sum() }
@@ -45,19 +45,22 @@ fn after(take round: Round, move: Move) -> Round {
   round
 }
 
-// What each neighbor can hope to score, in halves of a point. While the dog may still move, a
-// dry garment with no shelter counts for half.
+// What each neighbor can hope to score, in quarters of a point.
 fn prospects(round: Round) -> [Int; 3] {
   var totals = [0; 3]
   for peg in all_pegs {
     garment = round.yard.at(peg) else continue
-    totals[Int(garment.owner)] += points(garment.kind, peg.line) * halves(round, peg)
+    totals[Int(garment.owner)] += points(garment.kind, peg.line) * quarters(round, peg)
   }
 
   totals
 }
 
-fn halves(round: Round, peg: Peg) -> Int {
-  if round.yard.is_soaked(peg) { return 0 }
-  if round.is_over() or round.yard.is_sheltered(peg) { 2 } else { 1 }
+// While the dog may still move, a garment in the spray isn't lost, and one in the open isn't safe.
+fn quarters(round: Round, peg: Peg) -> Int {
+  if round.yard.is_soaked(peg) {
+    return if round.is_over() { 0 } else { 1 }
+  }
+
+  if round.is_over() or round.yard.is_sheltered(peg) { 4 } else { 2 }
 }

@@ -23,5 +23,5 @@ test "a sheet goes in the sun on the last turn, and behind a shelter if a throw 
 }
 
 test "at the shake, prospects are the true scores" (yard: Yard, owner: Neighbor) {
-  expect prospects(Round(yard, :you, turns: 0))[Int(owner)] == 2 * yard.dry_points(owner)
+  expect prospects(Round(yard, :you, turns: 0))[Int(owner)] == 4 * yard.dry_points(owner)
 }
