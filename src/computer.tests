@@ -1,0 +1,46 @@
+import ./game { Game }
+import ./sketch { sketch }
+
+// Bea, Cal and you each have one more turn. Nobody has anything left to hang.
+fn bea_then_you(dog: Char, washing: [Str]) -> Round {
+  var yard = sketch(dog, washing)
+  yard.baskets = [[0; 3]; 3]
+  Round(yard, :bea, turns: 3)
+}
+
+test "a neighbor posts a threat that stops you soaking their sheets" {
+  round = bea_then_you('a', ["a1 you sheet", "d1 bea sheet", "e1 bea sheet"])
+  plan = plan_turn(round)
+  posting = plan.posting else panic("no threat was posted")
+  expect posting.threat.target == :you
+  expect posting.motive is :sways(:throw(_), reply) and reply is not :throw(_)
+}
+
+test "a neighbor with nothing at stake posts no threat" {
+  expect plan_turn(bea_then_you('a', [])) == Plan { posting: none, move: :pass }
+}
+
+test "computer neighbors play legally, and a target that they expect to sway would be" {
+  set_time_limit(120s)
+  var round = Game(u64(each(0..8))).next_round() else panic("a game has a round")
+  var postings = 0
+  while not round.is_over() {
+    plan = plan_turn(round)
+    unthreatened = forecast_after(round, plan.move)
+    if plan.posting is some(posting) {
+      round.post(posting.threat)
+      postings += 1
+      reply = round.turns_until(posting.threat.target)
+      if posting.motive is :sways(from, to) {
+        expect from != to and from == unthreatened.moves[reply]
+        expect to == forecast_after(round, plan.move).moves[reply]
+      }
+
+      expect forecast_after(round, plan.move).lead(round.mover) > unthreatened.lead(round.mover)
+    }
+
+    _ = round.play(plan.move)
+  }
+
+  expect postings >= 1
+}
