@@ -1,0 +1,84 @@
+// Reads a line that the player typed.
+import ./moves { Move }
+import ./threats { Condition, Penalty, Threat }
+import ./yard { Kind, Lane, Line, Neighbor, Peg }
+
+pub type Command = play(Move) | post(Threat) | show_yard | help | proceed | quit
+
+pub table Mistake | advice: Str {
+  unknown         | "That isn't a command. Type help to see them."
+  hang            | "Name a sheet, shirt or sock, and a peg from a1 to e3, as in: hang sheet b2"
+  move            | "Name two pegs from a1 to e3, as in: move b2 d1"
+  unpeg           | "Name a peg from a1 to e3, as in: unpeg b2"
+  throw           | "Name a lane from a to e, as in: throw d"
+  threat          | "Write: threat bea|cal uncovers|splashes|hides|throws throw|unpeg"
+}
+
+// These only make a command read better, as in "threat if bea throws then throw".
+const filler: List<Text> = ["at", "if", "on", "then", "to"]
+
+pub fn parse(line: Str) -> Command {
+  lowered = line.lower_ascii()
+  words = lowered.words().filter(word => not filler.has(word))
+  match words {
+    [] if line.is_blank() => :proceed
+    ["next"] => :proceed
+    ["yard"] => :show_yard
+    ["help"] | ["?"] => :help
+    ["quit"] => :quit
+    ["threat", ..] => :post(parse_threat(words[1..]) else fail Mistake.threat)
+    else => :play(parse_move(words))
+  }
+}
+
+fn parse_move(words: [Str]) -> Move {
+  match words {
+    ["hang", kind, peg] =>
+      :hang(Kind.from_name(kind) else fail Mistake.hang, parse_peg(peg) else fail Mistake.hang)
+    ["move", from, to] =>
+      :shift(parse_peg(from) else fail Mistake.move, parse_peg(to) else fail Mistake.move)
+    ["unpeg", peg] => :unpeg(parse_peg(peg) else fail Mistake.unpeg)
+    ["throw", lane] if lane.size == 1 => :throw(parse_lane(lane[0]) else fail Mistake.throw)
+    ["pass"] => :pass
+    ["hang", ..] => fail Mistake.hang
+    ["move", ..] => fail Mistake.move
+    ["unpeg", ..] => fail Mistake.unpeg
+    ["throw", ..] => fail Mistake.throw
+    else => fail Mistake.unknown
+  }
+}
+
+fn parse_threat(words: [Str]) -> Threat? {
+  [target, condition, penalty] = words else return none
+  Threat {
+    target: try Neighbor.from_name(target),
+    condition: try Condition.from_name(condition),
+    penalty: try Penalty.from_name(penalty),
+  }
+}
+
+fn parse_peg(word: Str) -> Peg? {
+  [letter, digit] = word.bytes else return none
+  Peg { lane: try parse_lane(letter), line: try Line.of(Int(digit) - Int('1')) }
+}
+
+fn parse_lane(letter: u8) -> Lane? { Lane.of(Int(letter) - Int('a')) }
+
+pub fn lane_name(lane: Lane) -> Char { Char(u8(Int('a') + lane)) }
+
+pub fn peg_name(peg: Peg) -> Text { "{lane_name(peg.lane)}{peg.line + 1}" }
+
+// What a player types for this move.
+pub fn spell_move(move: Move) -> Text {
+  match move {
+    :hang(kind, peg) => "hang {kind.name} {peg_name(peg)}"
+    :shift(from, to) => "move {peg_name(from)} {peg_name(to)}"
+    :unpeg(peg) => "unpeg {peg_name(peg)}"
+    :throw(lane) => "throw {lane_name(lane)}"
+    :pass => "pass"
+  }
+}
+
+pub fn spell_threat(threat: Threat) -> Text {
+  "threat {threat.target.name} {threat.condition.name} {threat.penalty.name}"
+}
