@@ -1,0 +1,125 @@
+// Puts moves, threats and refusals into sentences.
+import ./commands { lane_name, peg_name }
+import ./computer { Posting }
+import ./moves { Move, Refusal }
+import ./round { PostRefusal }
+import ./threats { Condition, Deed, Penalty, Threat }
+import ./yard { Neighbor, Peg, Yard }
+
+pub table subject(who: Neighbor) -> Str {
+  :you => "You"
+  :bea => "Bea"
+  :cal => "Cal"
+}
+
+fn object(who: Neighbor) -> Str {
+  if who is :you { "you" } else { subject(who) }
+}
+
+pub fn possessive(who: Neighbor) -> Text {
+  if who is :you { "Your" } else { "{subject(who)}'s" }
+}
+
+// Such as "You hang" or "Bea hangs".
+pub fn does(who: Neighbor, verb: Str) -> Text {
+  ending = if who is :you { "" } else if verb.ends_with("s") { "es" } else { "s" }
+  "{subject(who)} {verb}{ending}"
+}
+
+table offense(condition: Condition) -> Str {
+  :uncovers => "uncover my washing"
+  :splashes => "put my washing in the spray"
+  :hides    => "hide washing behind mine"
+  :throws   => "throw the ball"
+}
+
+table revenge(penalty: Penalty) -> Str {
+  :throw => "throw the ball at your washing"
+  :unpeg => "unpeg your shelter"
+}
+
+table fizzle(penalty: Penalty) -> Str {
+  :throw => "there's no washing in the open to aim at"
+  :unpeg => "there's no shelter to take away"
+}
+
+// The threat in its maker's own words.
+pub fn wording(threat: Threat) -> Text {
+  "\"If you {offense(threat.condition)}, I {revenge(threat.penalty)}.\""
+}
+
+pub fn tell_posting(maker: Neighbor, threat: Threat) -> Text {
+  "{does(maker, "threaten")} {object(threat.target)}:\n  {wording(threat)}"
+}
+
+// What a computer neighbor saw when it looked ahead.
+pub fn tell_motive(maker: Neighbor, posting: Posting) -> Text {
+  target = object(posting.threat.target)
+  match posting.motive {
+    :sways(from, to) => {
+      "  {does(maker, "reckon")} {target} would {intention(from)},\n  but will now {intention(to)}."
+    }
+    :pays_off => "  {does(maker, "reckon")} that won't stop {target}, but will pay off anyway."
+  }
+}
+
+fn intention(move: Move) -> Text {
+  match move {
+    :hang(kind, peg) => "hang a {kind.name} on {peg_name(peg)}"
+    :shift(from, to) => "move {peg_name(from)} to {peg_name(to)}"
+    :unpeg(peg) => "unpeg {peg_name(peg)}"
+    :throw(lane) => "throw the ball to lane {lane_name(lane)}"
+    :pass => "pass"
+  }
+}
+
+pub fn tell_deed(deed: Deed) -> Text {
+  who = deed.actor
+  match deed.move {
+    :hang(kind, peg) => "{does(who, "hang")} a {kind.name} on {peg_name(peg)}."
+    :shift(from, to) => {
+      "{does(who, "move")} a {kind_at(deed.before, from)} from {peg_name(from)} to {peg_name(to)}."
+    }
+    :unpeg(peg) => "{does(who, "unpeg")} a {kind_at(deed.before, peg)} from {peg_name(peg)}."
+    :throw(lane) => {
+      dog = if lane == deed.before.dog { "catches it" } else { "chases it" }
+      "{does(who, "throw")} the ball to lane {lane_name(lane)}, and the dog {dog}."
+    }
+    :pass => "{does(who, "pass")}."
+  }
+}
+
+fn kind_at(yard: Yard, peg: Peg) -> Str {
+  garment = yard.at(peg) else panic("a deed only takes a garment from a peg that has one")
+  garment.kind.name
+}
+
+// Tells of a threat that fired, and the deed that it forced.
+pub fn tell_firing(threat: Threat, deed: Deed) -> Text {
+  fires = "!! {possessive(deed.actor)} threat fires"
+  if deed.move is :pass { return "{fires}, but {fizzle(threat.penalty)}." }
+  cost = deed.before.dry_points(deed.actor) - deed.after.dry_points(deed.actor)
+  ouch = if cost > 0 {
+    "\n   Ouch: that costs {object(deed.actor)} {cost.with_noun("dry point", "dry points")}."
+  } else {
+    ""
+  }
+
+  "{fires}! {tell_deed(deed)}{ouch}"
+}
+
+pub fn tell_refusal(refusal: Refusal) -> Text {
+  match refusal {
+    :not_in_basket(kind) => "There's no {kind.name} in your basket."
+    :peg_taken(peg) => "Something already hangs on {peg_name(peg)}."
+    :not_yours(peg) => "Nothing of yours hangs on {peg_name(peg)}."
+  }
+}
+
+pub fn tell_post_refusal(refusal: PostRefusal) -> Text {
+  match refusal {
+    :already_posted => "You've already posted your threat for this round."
+    :against_self => "You can only threaten bea or cal."
+    :too_late(target) => "It's too late: {object(target)} has no turn left in this round."
+  }
+}

@@ -1,0 +1,40 @@
+import ./moves { after_move }
+import ./sketch { lane, peg, sketch }
+
+fn deed(actor: Neighbor, move: Move) -> Deed {
+  before = sketch('e', ["a1 you sock", "a2 bea sheet", "b1 bea shirt"])
+  Deed { actor, move, before, after: after_move(before, actor, move) }
+}
+
+const tit_for_tat = Threat { target: :you, condition: :uncovers, penalty: :throw }
+
+test "each deed is a sentence that agrees with who did it" {
+  expect tell_deed(deed(:you, :hang(:sheet, peg("c3")))) == "You hang a sheet on c3."
+  expect tell_deed(deed(:bea, :shift(peg("a2"), peg("d1")))) == "Bea moves a sheet from a2 to d1."
+  expect tell_deed(deed(:you, :unpeg(peg("a1")))) == "You unpeg a sock from a1."
+  expect tell_deed(deed(:cal, :throw(lane('e'))))
+    == "Cal throws the ball to lane e, and the dog catches it."
+  expect tell_deed(deed(:cal, :pass)) == "Cal passes."
+}
+
+test "a threat is announced with its target, its condition and its penalty" {
+  expect tell_posting(:bea, tit_for_tat)
+    == "Bea threatens you:\n  \"If you uncover my washing, I throw the ball at your washing.\""
+  expect tell_motive(:bea, Posting {
+    threat: tit_for_tat,
+    motive: :sways(:unpeg(peg("a1")), :pass),
+  }) == "  Bea reckons you would unpeg a1,\n  but will now pass."
+}
+
+test "no two threats against one neighbor read alike" (one: Threat, other: Threat) {
+  expect (tell_posting(:bea, one) == tell_posting(:bea, other)) == (one == other)
+}
+
+test "a firing says when it hurts its maker, or does nothing" {
+  expect tell_firing(tit_for_tat, deed(:bea, :throw(lane('a')))) == """
+    !! Bea's threat fires! Bea throws the ball to lane a, and the dog chases it.
+       Ouch: that costs Bea 6 dry points.
+    """
+  expect tell_firing(tit_for_tat, deed(:bea, :pass))
+    == "!! Bea's threat fires, but there's no washing in the open to aim at."
+}
