@@ -28,8 +28,8 @@ pub fn does(who: Neighbor, verb: Str) -> Text {
 
 table offense(condition: Condition) -> Str {
   :uncovers => "uncover my washing"
-  :splashes => "put my washing in the spray"
-  :hides    => "hide washing behind mine"
+  :splashes => "splash my washing"
+  :hides    => "hide behind my washing"
   :throws   => "throw the ball"
 }
 
@@ -44,12 +44,17 @@ table fizzle(penalty: Penalty) -> Str {
 }
 
 // The threat in its maker's own words.
-pub fn wording(threat: Threat) -> Text {
+fn wording(threat: Threat) -> Text {
   "\"If you {offense(threat.condition)}, I {revenge(threat.penalty)}.\""
 }
 
 pub fn tell_posting(maker: Neighbor, threat: Threat) -> Text {
   "{does(maker, "threaten")} {object(threat.target)}:\n  {wording(threat)}"
+}
+
+// A reminder of a threat that was posted earlier.
+pub fn tell_threat(maker: Neighbor, threat: Threat) -> Text {
+  "{subject(maker)} to {object(threat.target)}: {wording(threat)}"
 }
 
 // What a computer neighbor saw when it looked ahead.
