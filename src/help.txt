@@ -1,0 +1,23 @@
+You, Bea and Cal each get 4 turns, and then the dog shakes. He sprays up his own
+lane and the one on each side. In each, the first garment is *soaked*, and all
+behind it stay [dry]. A dry sheet scores 3, a shirt 2 and a sock 1, times the
+sun on its line (x3, x2 or x1). The best total after 3 rounds wins.
+
+A turn is one of:
+  hang sheet b2   hang a sheet, shirt or sock from your basket on a free peg
+  move b2 d1      move a garment of yours to a free peg
+  unpeg b2        put a garment of yours back in your basket
+  throw d         throw the ball to a lane, and the dog goes there
+  pass
+
+Once a round, before your move, you may threaten someone who has a turn to come:
+  threat bea uncovers throw
+  If they...  uncovers  leave a sheltered garment of yours with nothing in front
+              splashes  put a dry garment of yours in the way of the spray
+              hides     peg a garment anywhere behind one of yours
+              throws    throw the ball at all
+  you must... throw     throw the ball at their best garment with no shelter
+              unpeg     take down your garment that alone shelters one of theirs
+It fires by itself, once, even if it hurts you, and can set off other threats.
+
+Free at any time: yard, help, quit

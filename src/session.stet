@@ -1,0 +1,151 @@
+// A game in progress. It takes the player's lines and returns lines to print, using no ports.
+import ./commands
+import ./computer { plan_turn }
+import ./game { Game, round_count }
+import ./moves { Move, Refusal }
+import ./narration { does, subject, tell_deed, tell_firing, tell_motive, tell_posting }
+import ./picture { basket, draw_stakes, draw_yard }
+import ./round { PostRefusal, Round, turns_each }
+import ./threats { Deed, Threat }
+import ./yard { Neighbor }
+
+const help: Str = embed "help.txt"
+
+// Between lines, either it's the player's turn or the round is over.
+pub type Session { game: Game, round: Round, pub readonly is_finished: Bool = false }
+
+pub fn Session.start(seed: u64, edit out: List<Text>) -> Session {
+  out.push("THREATS AND A WET DOG (seed {seed})")
+  out.push("Hang your washing to dry, and scare Bea and Cal out of getting it soaked.")
+  out.push("The dog shakes when the round ends. Type help for the rules.")
+  game = Game(seed)
+  var session = Session { game, round: game.next_round() else panic("a new game has a round") }
+  session.open_round(edit out)
+  session.prompt(edit out)
+  session
+}
+
+pub fn Session.respond(edit self, line: Str) -> List<Text> {
+  require not @is_finished
+
+  var out = List<Text>()
+  @obey(commands.parse(line), edit out) catch problem {
+    out.push(match problem {
+      commands.Mistake(mistake) => mistake.advice
+      Refusal(refusal) => narration.tell_refusal(refusal)
+      PostRefusal(refusal) => narration.tell_post_refusal(refusal)
+    })
+  }
+
+  if not @is_finished { @prompt(edit out) }
+  out
+}
+
+fn Session.obey(edit self, command: commands.Command, edit out: List<Text>) {
+  match command {
+    :play(_) | :post(_) if @round.is_over() => out.push("This round is over.")
+    :play(move) => {
+      @play(move, edit out)
+      @let_neighbors_play(edit out)
+    }
+    :post(threat) => @post(threat, edit out)
+    :proceed => if @round.is_over() {
+      @round = @game.next_round() else panic("the last shake finishes the session")
+      @open_round(edit out)
+    }
+    :show_yard => @show_yard(edit out)
+    :help => for line in help.lines() { out.push(line) }
+    :quit => {
+      out.push("You go indoors and leave the washing to the dog.")
+      @is_finished = true
+    }
+  }
+}
+
+fn Session.prompt(self, edit out: List<Text>) {
+  if @round.is_over() {
+    out.push("> Press Enter for the next round.")
+    return
+  }
+
+  turn = turns_each - (@round.turns_left - 1) / 3
+  can_threaten = Neighbor.all.any(target => @round.post_refusal(target) is none)
+  threat = if can_threaten { "threat, " } else { "" }
+  out.push("> Your turn {turn} of {turns_each}: {threat}hang, move, unpeg, throw, pass or help")
+}
+
+fn Session.open_round(edit self, edit out: List<Text>) {
+  out.push("")
+  out.push("=== Round {@game.rounds_played + 1} of {round_count} ===")
+  out.push("Everyone's wash: {basket(@round.yard, :you)}. {does(@round.mover, "start")}.")
+  @let_neighbors_play(edit out)
+}
+
+// Every threat goes through here, so it's announced before the next move is made.
+fn Session.post(edit self, threat: Threat, edit out: List<Text>) {
+  @round.post(threat)
+  out.push(tell_posting(@round.mover, threat))
+}
+
+fn Session.play(edit self, move: Move, edit out: List<Text>) {
+  deeds = @round.play(move)
+  out.append(tell_chain(deeds, @round))
+}
+
+fn tell_chain(deeds: [Deed], after: Round) -> List<Text> {
+  var lines: List<Text> = [tell_deed(deeds[0])]
+  for deed in deeds[1..] {
+    :fired(threat) = after.pledge(deed.actor) else panic("only a threat forces a deed")
+    lines.push(tell_firing(threat, deed))
+  }
+
+  lines
+}
+
+// Goes on until the player's turn, or the end of the round.
+fn Session.let_neighbors_play(edit self, edit out: List<Text>) {
+  while not @round.is_over() and @round.mover != :you {
+    plan = plan_turn(@round)
+    if plan.posting is some(posting) {
+      @post(posting.threat, edit out) catch _ { panic("a neighbor only plans a legal threat") }
+      out.push(tell_motive(@round.mover, posting))
+    }
+
+    @play(plan.move, edit out) catch _ { panic("a neighbor only plans a legal move") }
+  }
+
+  if @round.is_over() { @shake(edit out) } else { @show_yard(edit out) }
+}
+
+fn Session.show_yard(self, edit out: List<Text>) {
+  out.push("")
+  out.append(draw_yard(@round.yard, if @round.is_over() { :shaking } else { :dripping }))
+  out.push("")
+  out.append(if @round.is_over() { @scores() } else { draw_stakes(@game, @round) })
+}
+
+fn Session.shake(edit self, edit out: List<Text>) {
+  @game.shake(@round)
+  out.push("")
+  out.push("The dog plants his feet, and SHAKES!")
+  @show_yard(edit out)
+  if @game.next_round() is none {
+    out.push("")
+    out.push(verdict(@game.leaders()))
+    @is_finished = true
+  }
+}
+
+fn Session.scores(self) -> List<Text> {
+  Neighbor.all.map(who => {
+    "{does(who, "score")} {@round.yard.dry_points(who)}, for a total of {@game.score(who)}."
+  })
+}
+
+fn verdict(leaders: [Neighbor]) -> Text {
+  match leaders {
+    [winner] => "{does(winner, "win")}, with the driest washing in the yard!"
+    [one, other] => "{subject(one)} and {subject(other)} share the win."
+    else => "All three of you share the win. The dog is delighted."
+  }
+}

@@ -1,0 +1,108 @@
+import random
+import ./commands { spell_move, spell_threat }
+import ./moves { legal_moves }
+import ./threats { Condition, Penalty }
+
+fn started(seed: u64) -> Session {
+  var ignored = List<Text>()
+  Session.start(seed, edit ignored)
+}
+
+test "a mistyped or illegal command is explained, and costs nothing" {
+  var session = started(3)
+  _ = session.respond("hang sheet a2")
+  _ = session.respond("threat cal throws throw")
+  (line, reason) = each(
+    ("bark", "That isn't a command. Type help to see them."),
+    ("hang sheet c3", "There's no sheet in your basket."),
+    ("hang sock a2", "Something already hangs on a2."),
+    ("move a1 c3", "Nothing of yours hangs on a1."),
+    ("threat bea hides unpeg", "You've already posted your threat for this round."),
+  )
+
+  before = copy session
+  expect session.respond(line)
+    == [reason, "> Your turn 2 of 4: hang, move, unpeg, throw, pass or help"]
+  expect session == before
+}
+
+test "after the shake, the game waits for the player" {
+  var session = started(3)
+  for _ in 0..turns_each { _ = session.respond("pass") }
+  expect session.respond(each("throw a", "threat bea throws throw"))
+    == ["This round is over.", "> Press Enter for the next round."]
+  expect session.respond("").has("=== Round 2 of 3 ===")
+}
+
+test "a win may be shared" {
+  expect verdict([:cal]) == "Cal wins, with the driest washing in the yard!"
+  expect verdict([:you, :bea]) == "You and Bea share the win."
+  expect verdict(Neighbor.all).starts_with("All three")
+}
+
+// All that's printed in a game whose player makes random moves and threats.
+fn random_game(seed: u64) -> List<Text> {
+  var rng = random.new(seed), out = List<Text>()
+  var session = Session.start(seed, edit out)
+  while not session.is_finished {
+    if session.round.is_over() {
+      out.append(session.respond(""))
+      continue
+    }
+
+    threat = Threat {
+      target: Neighbor.all[rng.below(3)],
+      condition: Condition.all[rng.below(4)],
+      penalty: Penalty.all[rng.below(2)],
+    }
+
+    if rng.below(2) == 0 { out.append(session.respond(spell_threat(threat))) }
+    move = if rng.below(3) == 0 {
+      Move.throw(rng.below(5))
+    } else {
+      rng.choice(legal_moves(session.round.yard, :you)) else panic("passing is always legal")
+    }
+
+    out.append(session.respond(spell_move(move)))
+  }
+
+  out.join("\n").lines().map(line => "{line}")
+}
+
+test "in whole games, a threat is printed once, before the move that fires it, and fires once" {
+  set_time_limit(120s)
+  var firings = 0
+  for seed in 0..12 {
+    // A threat is public once a chosen move has been printed after it.
+    var posted = Set<Text>(), public = Set<Text>(), fired = Set<Text>(), moves = 0
+    for line in random_game(u64(seed)) {
+      expect line.size <= 80
+      match line.words().list() {
+        ["===", ..] => {
+          posted.clear()
+          public.clear()
+          fired.clear()
+        }
+        [who, "threaten" | "threatens", _] => expect posted.add(who)
+        [who, verb, ..] if ["You", "Bea", "Cal"].has(who) and is_move(verb) => {
+          public = copy posted
+          moves += 1
+        }
+        ["!!", whose, ..] => {
+          who = if whose == "Your" { "You" } else { whose.trim_suffix("'s") }
+          expect public.has(who) and fired.add(who)
+          firings += 1
+        }
+        else => {}
+      }
+    }
+
+    expect moves == 36
+  }
+
+  expect firings >= 12
+}
+
+fn is_move(verb: Str) -> Bool {
+  ["hang", "move", "unpeg", "throw", "pass"].any(stem => verb.starts_with(stem))
+}
