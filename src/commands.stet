@@ -3,7 +3,15 @@ import ./moves { Move }
 import ./threats { Condition, Penalty, Threat }
 import ./yard { Kind, Lane, Line, Neighbor, Peg }
 
-pub type Command = play(Move) | post(Threat) | show_yard | help | proceed | quit
+pub type Command =
+  | play(Move)
+  | post(Threat)
+  | preview(Move)
+  | hint
+  | show_yard
+  | help
+  | proceed
+  | quit
 
 pub table Mistake | advice: Str {
   unknown         | "That isn't a command. Type help to see them."
@@ -11,6 +19,7 @@ pub table Mistake | advice: Str {
   move            | "Name two pegs from a1 to e3, as in: move b2 d1"
   unpeg           | "Name a peg from a1 to e3, as in: unpeg b2"
   throw           | "Name a lane from a to e, as in: throw d"
+  preview         | "Name a move to try, as in: try throw d"
   threat          | "Write: threat bea|cal uncovers|splashes|hides|throws throw|unpeg"
 }
 
@@ -23,6 +32,8 @@ pub fn parse(line: Str) -> Command {
   match words {
     [] if line.is_blank() => :proceed
     ["next"] => :proceed
+    ["try", ..] => :preview(parse_move(words[1..]) catch :unknown { fail Mistake.preview })
+    ["hint"] => :hint
     ["yard"] => :show_yard
     ["help"] | ["?"] => :help
     ["quit"] => :quit

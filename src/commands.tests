@@ -1,5 +1,6 @@
 test "every move and threat can be typed" (move: Move, threat: Threat) {
   expect parse(spell_move(move)) == :play(move)
+  expect parse("try {spell_move(move)}") == :preview(move)
   expect parse(spell_threat(threat)) == :post(threat)
 }
 
@@ -19,6 +20,7 @@ test "a mistake is explained for the command that was meant" {
   expect parse(each("unpeg", "unpeg 1a")) fails Mistake.unpeg
   expect parse(each("throw f", "throw a1", "throw `")) fails Mistake.throw
   expect parse(each("threat", "threat dog throws throw", "threat bea throws")) fails Mistake.threat
+  expect parse(each("try", "try threat bea throws throw")) fails Mistake.preview
   expect parse(each("bark", "pass a1", "to")) fails Mistake.unknown
 }
 

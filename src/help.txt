@@ -20,4 +20,4 @@ Once a round, before your move, you may threaten someone who has a turn to come:
               unpeg     take down your garment that alone shelters one of theirs
 It fires by itself, once, even if it hurts you, and can set off other threats.
 
-Free at any time: yard, help, quit
+These cost no turn: try MOVE (see what it would set off), hint, yard, help, quit

@@ -43,12 +43,14 @@ pub fn Session.respond(edit self, line: Str) -> List<Text> {
 
 fn Session.obey(edit self, command: commands.Command, edit out: List<Text>) {
   match command {
-    :play(_) | :post(_) if @round.is_over() => out.push("This round is over.")
+    :play(_) | :post(_) | :preview(_) | :hint if @round.is_over() => out.push("This round is over.")
     :play(move) => {
       @play(move, edit out)
       @let_neighbors_play(edit out)
     }
     :post(threat) => @post(threat, edit out)
+    :preview(move) => out.append(@preview(move))
+    :hint => out.append(@hint())
     :proceed => if @round.is_over() {
       @round = @game.next_round() else panic("the last shake finishes the session")
       @open_round(edit out)
@@ -62,6 +64,25 @@ fn Session.obey(edit self, command: commands.Command, edit out: List<Text>) {
   }
 }
 
+// What this move would set off. It only uses what's public, so the player could work it out.
+fn Session.preview(self, move: Move) -> List<Text> {
+  var trial = copy @round
+  deeds = trial.play(move)
+  var lines: List<Text> = ["If you did that:"]
+  lines.append(tell_chain(deeds, trial))
+  dry = Neighbor.all.map(who => "{subject(who)} {trial.yard.dry_points(who)}")
+  lines.push("Dry points would be: {dry.join(", ")}. Nothing has really happened yet.")
+  lines
+}
+
+// What a computer neighbor would do in the player's place.
+fn Session.hint(self) -> List<Text> {
+  plan = plan_turn(@round)
+  move = commands.spell_move(plan.move)
+  posting = plan.posting else return ["Hint: {move}"]
+  ["Hint: {commands.spell_threat(posting.threat)}, and then {move}", tell_motive(:you, posting)]
+}
+
 fn Session.prompt(self, edit out: List<Text>) {
   if @round.is_over() {
     out.push("> Press Enter for the next round.")
@@ -71,7 +92,9 @@ fn Session.prompt(self, edit out: List<Text>) {
   turn = turns_each - (@round.turns_left - 1) / 3
   can_threaten = Neighbor.all.any(target => @round.post_refusal(target) is none)
   threat = if can_threaten { "threat, " } else { "" }
-  out.push("> Your turn {turn} of {turns_each}: {threat}hang, move, unpeg, throw, pass or help")
+  out.push(
+    "> Your turn {turn} of {turns_each}: {threat}hang, move, unpeg, throw, pass, try, hint or help"
+  )
 }
 
 fn Session.open_round(edit self, edit out: List<Text>) {

@@ -1,6 +1,7 @@
 import random
 import ./commands { spell_move, spell_threat }
 import ./moves { legal_moves }
+import ./sketch { sketch }
 import ./threats { Condition, Penalty }
 
 fn started(seed: u64) -> Session {
@@ -22,7 +23,7 @@ test "a mistyped or illegal command is explained, and costs nothing" {
 
   before = copy session
   expect session.respond(line)
-    == [reason, "> Your turn 2 of 4: hang, move, unpeg, throw, pass or help"]
+    == [reason, "> Your turn 2 of 4: hang, move, unpeg, throw, pass, try, hint or help"]
   expect session == before
 }
 
@@ -32,6 +33,38 @@ test "after the shake, the game waits for the player" {
   expect session.respond(each("throw a", "threat bea throws throw"))
     == ["This round is over.", "> Press Enter for the next round."]
   expect session.respond("").has("=== Round 2 of 3 ===")
+}
+
+test "trying a move shows the threats that it would fire, and changes nothing" {
+  var round = Round(sketch('e', ["a1 you sock", "a2 bea sheet", "b1 you sheet"]), :bea)
+  round.post(Threat { target: :you, condition: :uncovers, penalty: :throw })
+  for _ in 0..2 { _ = round.play(:pass) }
+  var session = Session { game: Game(0), round }
+  expect session.respond("try unpeg a1")[..4] == [
+    "If you did that:",
+    "You unpeg a sock from a1.",
+    "!! Bea's threat fires! Bea throws the ball to lane b, and the dog chases it.\n"
+      + "   Ouch: that costs Bea 6 dry points.",
+    "Dry points would be: You 0, Bea 0, Cal 0. Nothing has really happened yet.",
+  ]
+
+  expect session.respond("try unpeg a2")[0] == "Nothing of yours hangs on a2."
+  expect session == Session { game: Game(0), round }
+}
+
+test "typing what the hints say plays a whole game" {
+  var session = started(5), turns = 0
+  while not session.is_finished {
+    if session.round.is_over() { _ = session.respond("") }
+    hint = session.respond("hint")[0]
+    for line in hint.trim_prefix("Hint: ").split_text(", and then ") {
+      expect session.respond(line)[0].starts_with("You ")
+    }
+
+    turns += 1
+  }
+
+  expect turns == 12
 }
 
 test "a win may be shared" {
