@@ -23,6 +23,15 @@ pub fn Threat.is_met(self, maker: Neighbor, deed: Deed) -> Bool {
   // Only the neighbor who was named can set a threat off.
   claim if result { deed.actor == @target }
 
+  // A threat against splashing misses no way of getting the maker's dry washing wet.
+  claim if @condition is :splashes and deed.actor == @target and not result {
+    every peg: Peg {
+      if deed.before.is_owned_by(peg, maker) and deed.after.is_soaked(peg) {
+        deed.before.is_soaked(peg)
+      }
+    }
+  }
+
   deed.actor == @target and match @condition {
     :uncovers => all_pegs.any(peg => deed.uncovers(peg, maker))
     :splashes => all_pegs.any(peg => deed.splashes(peg, maker))
@@ -50,6 +59,13 @@ fn Deed.hides_behind(self, peg: Peg, owner: Neighbor) -> Bool {
 // It never looks at what the move would cost the maker.
 pub fn Threat.forced_move(self, maker: Neighbor, yard: Yard) -> Move {
   claim is_legal(yard, maker, result)
+
+  // The maker can't get out of a throw while the target has anything in the open.
+  claim if @penalty is :throw and result is not :throw(_) {
+    every peg: Peg {
+      if yard.is_owned_by(peg, @target) { yard.is_sheltered(peg) }
+    }
+  }
 
   match @penalty {
     :throw => {

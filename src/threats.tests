@@ -1,4 +1,4 @@
-import ./moves { after_move }
+import ./moves { after_move, legal_moves }
 import ./sketch { lane, peg, sketch }
 
 // The conditions of Bea's that you would meet by this move.
@@ -53,4 +53,67 @@ test "a forced unpegging uncovers the best garment that it can" {
   expect forced(:unpeg, two + ["d1 cal sock"]) == :unpeg(peg("a1"))
   expect forced(:unpeg, ["a1 bea sock", "a2 bea sock", "a3 you sheet"]) == :pass
   expect forced(:unpeg, ["a1 cal sock", "a2 you sheet", "a3 bea sock"]) == :pass
+}
+
+// The model below follows the words of the help, and calls none of the rules that it checks.
+data Hung { lane: Int, line: Int, owner: Neighbor, points: Int, covers: List<(Int, Neighbor)> }
+
+fn survey(yard: Yard) -> List<Hung> {
+  var found = List<Hung>()
+  for lane, pegs in yard.lanes {
+    var covers = List<(Int, Neighbor)>()
+    for line, hung in pegs {
+      garment = hung else continue
+      points = (3 - Int(garment.kind)) * (3 - line)
+      found.push(Hung { lane, line, owner: garment.owner, points, covers })
+      covers.push((line, garment.owner))
+    }
+  }
+
+  found
+}
+
+fn model_is_met(condition: Condition, maker: Neighbor, deed: Deed) -> Bool {
+  before = survey(deed.before).filter(hung => hung.owner == maker)
+  after = survey(deed.after).filter(hung => hung.owner == maker)
+  pairs = List.filled_by(before.size, at => (before[at], after[at]))
+  match condition {
+    :uncovers => pairs.any(((was, now)) => was.covers != [] and now.covers == [])
+    :splashes => pairs.any(((was, now)) => is_hit(now, deed.after) and not is_hit(was, deed.before))
+    :hides => survey(deed.after).any(hung => {
+      deed.before.lanes[hung.lane][hung.line] is none and hung.covers.any(cover => cover.1 == maker)
+    })
+    :throws => deed.move is :throw(_)
+  }
+}
+
+fn is_hit(hung: Hung, yard: Yard) -> Bool { hung.covers == [] and -2 < hung.lane - yard.dog < 2 }
+
+fn model_forced_move(threat: Threat, maker: Neighbor, yard: Yard) -> Move {
+  for hung in survey(yard).sorted_by(one => (-one.points, one.lane)) {
+    if hung.owner != threat.target { continue }
+    if threat.penalty is :throw and hung.covers == [] { return :throw(hung.lane) }
+    if threat.penalty is :unpeg and hung.covers is [(line, owner)] and owner == maker {
+      return :unpeg(Peg { lane: hung.lane, line })
+    }
+  }
+
+  :pass
+}
+
+test "conditions agree with the model, for every move in a yard" (drawn: Yard, target: Neighbor) {
+  before = Yard { ..drawn, baskets: [[1; 3]; 3] }
+  for move in legal_moves(before, target) {
+    deed = Deed { actor: target, move, before, after: after_move(before, target, move) }
+    for maker in [target.next, target.next.next] {
+      for condition in Condition.all {
+        expect Threat { target, condition, penalty: :throw }.is_met(maker, deed)
+          == model_is_met(condition, maker, deed)
+      }
+    }
+  }
+}
+
+test "penalties agree with the model" (yard: Yard, threat: Threat, maker: Neighbor) {
+  expect threat.forced_move(maker, yard) == model_forced_move(threat, maker, yard)
 }
