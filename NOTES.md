@@ -18,3 +18,18 @@ SPEC.md is a short brief, so these were decided here. The owner may want them ot
 5. Only dry laundry on the line scores, and it scores for its owner.
 6. Nobody else handles my washing, and none of it is lost or doubled.
 7. A mistyped or illegal command costs me nothing, and the computer neighbors play by the same rules as I do.
+
+## Other rules that a player would notice
+
+- You start the first round, Bea the second and Cal the third. Turns go from you to Bea to Cal.
+- Each round deals everyone the same three or four garments, and starts the dog in a random lane. Washing left in a basket scores nothing.
+- The ball may be thrown to the lane that the dog is in. That still counts as a throw.
+- Moving a garment from one peg to another that's also behind the maker's counts as hiding.
+- A penalty is aimed when it fires. The "best" garment is the one that would score most if dry, and the lane nearest to a wins a tie.
+- Threats fire in the order that they were set off. If one move sets off two, they go in turn order from whoever made it. A threat that has been set off fires even if an earlier one undoes the offense.
+- A forced move costs its maker no turn.
+- A computer neighbor saves its threat for a choice that it expects to change. At its last chance, it posts any threat that it expects to gain by. Its forecast doesn't include threats that haven't been posted, so it can be wrong.
+- A tie for the highest total is a shared win.
+- After a shake, the game waits for an empty line or `next`.
+- Commands ignore case, and the words at, if, on, then and to.
+- Quitting, or the end of input, leaves the game unfinished and exits with 0. A bad option or unreadable input exits with 2.
