@@ -57,7 +57,7 @@ tell you what they think it will change.
 
 Proved, for every yard and move:
 
-- A posted threat fires if and only if the move, or a forced move after it, meets its condition.
+- An armed threat fires if and only if the move, or a forced move after it, meets its condition.
   It then forces its penalty, which is always a legal move. Just what meets each condition, and
   where each penalty is aimed, is tested against a separate model.
 - A threat fires at most once, and a chain ends after three at the most.
