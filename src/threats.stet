@@ -20,8 +20,8 @@ pub data Threat { target: Neighbor, condition: Condition, penalty: Penalty }
 pub data Deed { actor: Neighbor, move: Move, before: Yard, after: Yard }
 
 pub fn Threat.is_met(self, maker: Neighbor, deed: Deed) -> Bool {
-  // Only the neighbor who was named can set a threat off.
-  claim if result { deed.actor == @target }
+  // The neighbor who was named sets a threat off by doing what it says, and nothing else does.
+  claim result == (deed.actor == @target and offends(deed, @condition, maker))
 
   // A threat against splashing misses no way of getting the maker's dry washing wet.
   claim if @condition is :splashes and deed.actor == @target and not result {
@@ -32,10 +32,32 @@ pub fn Threat.is_met(self, maker: Neighbor, deed: Deed) -> Bool {
     }
   }
 
+  // Nobody is punished for doing nothing.
+  claim if deed.move is :pass and deed.after == deed.before { not result }
+
   deed.actor == @target and match @condition {
     :uncovers => all_pegs.any(peg => deed.uncovers(peg, maker))
     :splashes => all_pegs.any(peg => deed.splashes(peg, maker))
     :hides => all_pegs.any(peg => deed.hides_behind(peg, maker))
+    :throws => deed.move is :throw(_)
+  }
+}
+
+// What each condition means, in the words of the help.
+spec fn offends(deed: Deed, condition: Condition, maker: Neighbor) -> Bool {
+  match condition {
+    :uncovers => any peg: Peg {
+      deed.before.at(peg)?.owner == maker
+        and deed.before.is_sheltered(peg)
+        and not deed.after.is_sheltered(peg)
+    }
+    :splashes => any peg: Peg {
+      deed.before.at(peg)?.owner == maker
+        and not deed.before.is_soaked(peg)
+        and deed.after.is_soaked(peg)
+    }
+    :hides => deed.move is :hang(_, to) | :shift(_, to)
+      and any line in 0..to.line { deed.after.lanes[to.lane][line]?.owner == maker }
     :throws => deed.move is :throw(_)
   }
 }

@@ -51,6 +51,8 @@ pub fn Yard.is_sprayed(self, lane: Lane) -> Bool { (lane - @dog).abs() <= 1 }
 
 // Returns whether anything hangs between this peg and the dog's end of its lane.
 pub fn Yard.is_sheltered(self, peg: Peg) -> Bool {
+  claim result == any line in 0..peg.line { @lanes[peg.lane][line] is not none }
+
   @lanes[peg.lane][..peg.line].any(garment => garment is not none)
 }
 
