@@ -89,16 +89,57 @@ pub fn Threat.forced_move(self, maker: Neighbor, yard: Yard) -> Move {
     }
   }
 
+  // It acts on the best of the target's garments that it can, and only passes if there's none.
+  claim if result is :pass {
+    every peg: Peg { not @can_hit(peg, maker, yard) }
+  } else {
+    any aim: Peg { @is_best_aim(aim, maker, yard) and @acts_on(aim, result) }
+  }
+
   match @penalty {
     :throw => {
       aim = best_garment(yard, @target, peg => not yard.is_sheltered(peg)) else return :pass
+      prove @is_best_aim(aim, maker, yard)
       :throw(aim.lane)
     }
     :unpeg => {
       aim = best_garment(yard, @target, peg => only_shelter(yard, peg, maker) is not none)
         else return :pass
+      prove @is_best_aim(aim, maker, yard)
       :unpeg(only_shelter(yard, aim, maker) else panic("it was chosen for having this shelter"))
     }
+  }
+}
+
+// A throw can hit the target's washing in the open, and an unpegging can hit what only one garment
+// shelters, if that's the maker's.
+spec fn Threat.can_hit(self, peg: Peg, maker: Neighbor, yard: Yard) -> Bool {
+  in_front = yard.lanes[peg.lane][..peg.line]
+  yard.at(peg)?.owner == @target and match @penalty {
+    :throw => in_front.all(garment => garment is none)
+    :unpeg => in_front.count(garment => garment is not none) == 1
+      and in_front.any(garment => garment?.owner == maker)
+  }
+}
+
+// The best garment would score the most if dry, and the lane nearest to a wins a tie.
+spec fn Threat.is_best_aim(self, aim: Peg, maker: Neighbor, yard: Yard) -> Bool {
+  @can_hit(aim, maker, yard) and every other: Peg {
+    if @can_hit(other, maker, yard) {
+      worth_at(yard, other) < worth_at(yard, aim)
+        or worth_at(yard, other) == worth_at(yard, aim) and aim.lane <= other.lane
+    }
+  }
+}
+
+spec fn worth_at(yard: Yard, peg: Peg) -> Int {
+  if yard.at(peg) is some(garment) { points(garment.kind, peg.line) } else { 0 }
+}
+
+spec fn Threat.acts_on(self, aim: Peg, move: Move) -> Bool {
+  match @penalty {
+    :throw => move == :throw(aim.lane)
+    :unpeg => move is :unpeg(shelter) and shelter.lane == aim.lane and shelter.line < aim.line
   }
 }
 
