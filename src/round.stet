@@ -3,6 +3,8 @@ import ./moves { Move, after_move, is_legal, refusal }
 import ./threats { Deed, Threat }
 import ./yard { Neighbor, Yard }
 
+part proofs/firing_order
+
 pub const turns_each = 4
 
 // What has become of a neighbor's one threat.
@@ -16,6 +18,10 @@ pub type Round {
   pub readonly turns_left: Size,
   pledges: [Pledge; 3],
 }
+  // Nobody's threat is against themselves.
+  claim every maker: Neighbor {
+    if @pledges[Int(maker)] is :armed(threat) { threat.target != maker }
+  }
 
 pub fn Round.new(yard: Yard, starter: Neighbor, turns: Size = 3 * turns_each) -> Round {
   claim every maker: Neighbor { result.pledge(maker) == :unposted }
@@ -90,6 +96,10 @@ pub fn Round.play(edit self, move: Move) -> List<Deed> {
     is_chain(old self, move, result) and @yard == result[result.size - 1].after
   }
 
+  // Threats fire in the order that they were set off.
+  claim if succeeds { is_in_order(old self, result) }
+
+  // The turn passes on, and a forced move costs its maker none.
   claim if succeeds {
     @mover == (old @mover).next and @turns_left == old @turns_left - 1
   }
@@ -110,11 +120,17 @@ pub fn Round.play(edit self, move: Move) -> List<Deed> {
       }
     }
 
+    invariant is_in_order(old self, deeds) and is_queue(old self, self, deeds)
+
     decreases @armed_count()
 
+    proof next_in_turn_is_next_in_order(old self, self, deeds, maker)
+    spec earlier = deeds
+    spec was = self
     yard = deeds[deeds.size - 1].after
     @pledges[Int(maker)] = :fired(threat)
     deeds.push(perform(yard, maker, threat.forced_move(maker, yard)))
+    proof firing_keeps_order(old self, was, self, earlier, deeds[deeds.size - 1])
   }
 
   @yard = deeds[deeds.size - 1].after
@@ -141,6 +157,8 @@ fn Round.next_to_fire(self, deeds: [Deed]) -> (Neighbor, Threat)? {
       if @pledge(maker) is :armed(threat) { not deeds.any(deed => threat.is_met(maker, deed)) }
     }
   }
+
+  claim if result is some((maker, _)) { @is_next_in_turn(maker, deeds) }
 
   last = deeds[deeds.size - 1].actor
   for maker in [last.next, last.next.next, last] {
@@ -175,4 +193,35 @@ spec fn is_chain(start: Round, move: Move, deeds: [Deed]) -> Bool {
         and deeds[..at].any(cause => threat.is_met(deeds[at].actor, cause))
         and deeds[at].move == threat.forced_move(deeds[at].actor, deeds[at].before)
     }
+}
+
+// Of any two threats that fired, the earlier one was set off first. If one deed set off both, it's
+// the one whose maker sits next after the offender.
+spec fn is_in_order(start: Round, deeds: [Deed]) -> Bool {
+  every later in 1..deeds.size {
+    every earlier in 1..later {
+      goes_before(start, deeds, deeds[earlier].actor, deeds[later].actor)
+    }
+  }
+}
+
+spec fn goes_before(start: Round, deeds: [Deed], first: Neighbor, second: Neighbor) -> Bool {
+  start.set_off_at(first, deeds) is some(at)
+    and start.set_off_at(second, deeds) is some(other)
+    and (at < other or at == other and first == deeds[at].actor.next)
+}
+
+// The position of the first deed that meets the condition of this neighbor's armed threat.
+spec fn Round.set_off_at(self, maker: Neighbor, deeds: [Deed]) -> Int? {
+  :armed(threat) = @pledge(maker) else return none
+  deeds.find_where(deed => threat.is_met(maker, deed))
+}
+
+// Going round from whoever acted last, this is the first neighbor whose threat is waiting to fire.
+spec fn Round.is_next_in_turn(self, maker: Neighbor, deeds: [Deed]) -> Bool {
+  last = deeds.last()?.actor else return false
+  @set_off_at(maker, deeds) is not none
+    and (maker == last.next
+      or @set_off_at(last.next, deeds) is none
+        and (maker != last or @set_off_at(last.next.next, deeds) is none))
 }

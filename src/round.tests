@@ -56,6 +56,20 @@ test "a threat that was set off still fires after another has undone the offense
   ]
 }
 
+test "threats fire in the order that they were set off, whoever starts the chain" {
+  first = each(Neighbor.all)
+  (second, third) = (first.next, first.next.next)
+  var round = Round(sketch('a', ["e1 {first.name} sock"]), second)
+  for _ in 0..2 {
+    round.post(threat(first, :throws, :throw))
+    _ = round.play(:pass)
+  }
+
+  // The throw sets off two threats, and the first forced throw sets off the one that fires last.
+  round.post(threat(second, :throws, :throw))
+  expect round.play(:throw(lane('b'))).map(deed => deed.actor) == [first, second, third, first]
+}
+
 test "a threat ignores the neighbor that it doesn't name" {
   var round = facing(sketch('a', []), threat(:cal, :throws, :throw), threat(:bea, :throws, :throw))
   expect round.play(:throw(lane('e'))).size == 1
