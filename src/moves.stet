@@ -16,6 +16,14 @@ pub fn refusal(yard: Yard, actor: Neighbor, move: Move) -> Refusal? {
 }
 
 pub fn is_legal(yard: Yard, actor: Neighbor, move: Move) -> Bool {
+  // The other claims only say "legal", so this one says that it's just what the help allows.
+  claim result == match move {
+    :hang(kind, to) => yard.baskets[Int(actor)][Int(kind)] > 0 and yard.at(to) is none
+    :shift(from, to) => yard.at(from)?.owner == actor and yard.at(to) is none
+    :unpeg(from) => yard.at(from)?.owner == actor
+    :throw(_) | :pass => true
+  }
+
   refusal(yard, actor, move) is none
 }
 
@@ -31,6 +39,16 @@ pub fn after_move(yard: Yard, actor: Neighbor, move: Move) -> Yard {
 
   claim every garment: Garment {
     if garment.owner != actor { result.in_basket(garment) == yard.in_basket(garment) }
+  }
+
+  // The garment goes just where it was sent, and every other peg is left alone.
+  claim every peg: Peg {
+    match move {
+      :hang(kind, to) if peg == to => result.at(peg) == Garment { owner: actor, kind }
+      :shift(from, to) if peg == to => result.at(peg) == yard.at(from)
+      :shift(from, _) | :unpeg(from) if peg == from => result.at(peg) is none
+      else => result.at(peg) == yard.at(peg)
+    }
   }
 
   // The dog goes where the ball does, and otherwise stays put.
