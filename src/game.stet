@@ -47,5 +47,12 @@ pub fn Game.score(self, owner: Neighbor) -> Int { @totals[Int(owner)] }
 
 // Those with the highest score. A tie is shared.
 pub fn Game.leaders(self) -> List<Neighbor> {
+  // Somebody wins, and it's everyone who has the best total, once each.
+  claim not result.is_empty()
+  claim every who: Neighbor {
+    result.count(leader => leader == who)
+      == if @score(who) == max(@score(:you), max(@score(:bea), @score(:cal))) { 1 } else { 0 }
+  }
+
   Neighbor.all.filter(one => Neighbor.all.all(other => @score(one) >= @score(other)))
 }

@@ -14,6 +14,8 @@ pub const all_pegs: List<Peg> = List.filled_by(lane_count * line_count, at => Pe
   line: at % line_count,
 })
 
+claim every peg: Peg { all_pegs.count(listed => listed == peg) == 1 }
+
 pub table Neighbor | next: Neighbor {
   you              | :bea
   bea              | :cal
@@ -82,10 +84,26 @@ fn Yard.points_at(self, peg: Peg, owner: Neighbor) -> Int {
   // Only the neighbor's own dry laundry scores, and all of it does.
   claim result >= 0
   claim (result > 0) == (@at(peg)?.owner == owner and not @is_soaked(peg))
+  claim result == @earns(peg, owner)
 
   garment = @at(peg) else return 0
   if garment.owner == owner and not @is_soaked(peg) { points(garment.kind, peg.line) } else { 0 }
 }
 
 // What this neighbor would score if the dog shook now.
-pub fn Yard.dry_points(self, owner: Neighbor) -> Int { all_pegs.sum(peg => @points_at(peg, owner)) }
+pub fn Yard.dry_points(self, owner: Neighbor) -> Int {
+  claim result == all_pegs.sum(peg => @earns(peg, owner))
+
+  all_pegs.sum(peg => @points_at(peg, owner))
+}
+
+// The amounts that the help gives.
+spec fn Yard.earns(self, peg: Peg, owner: Neighbor) -> Int {
+  garment = @at(peg) else return 0
+  if garment.owner != owner or @is_soaked(peg) { return 0 }
+  match garment.kind {
+    :sheet => [9, 6, 3][peg.line]
+    :shirt => [6, 4, 2][peg.line]
+    :sock => [3, 2, 1][peg.line]
+  }
+}
