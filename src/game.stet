@@ -19,6 +19,10 @@ const washes: List<Basket> = [
 ]
 
 pub type Game { openings: List<Round>, pub readonly rounds_played: Size, totals: [Int; 3] }
+  // No threat is carried into a round.
+  claim every opening in @openings {
+    every maker: Neighbor { opening.pledge(maker) == :unposted }
+  }
 
 pub fn Game.new(seed: u64) -> Game {
   var rng = random.new(seed), openings = List<Round>(), starter = Neighbor.you

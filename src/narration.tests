@@ -26,6 +26,24 @@ test "a threat is announced with its target, its condition and its penalty" {
   }) == "  Bea reckons you would unpeg a1,\n  but will now pass."
 }
 
+// The proofs say that `tell_posting` is printed, so this is what ties its words to their meaning.
+test "each condition and each penalty is announced in its own words" {
+  (condition, offending) = each(
+    (Condition.uncovers, "uncover my washing"),
+    (Condition.splashes, "splash my washing"),
+    (Condition.hides, "hide behind my washing"),
+    (Condition.throws, "throw the ball"),
+  )
+
+  (penalty, avenging) =
+    each((Penalty.throw, "throw the ball at your washing"), (Penalty.unpeg, "unpeg your shelter"))
+
+  threat = Threat { target: :cal, condition, penalty }
+  words = "\"If you {offending}, I {avenging}.\""
+  expect tell_posting(:you, threat) == "You threaten Cal:\n  {words}"
+  expect tell_threat(:bea, threat) == "Bea to Cal: {words}"
+}
+
 test "no two threats against one neighbor read alike" (one: Threat, other: Threat) {
   expect (tell_posting(:bea, one) == tell_posting(:bea, other)) == (one == other)
 }

@@ -15,6 +15,8 @@ const help: Str = embed "help.txt"
 pub type Session { game: Game, round: Round, pub readonly is_finished: Bool = false }
 
 pub fn Session.start(seed: u64, edit out: List<Text>) -> Session {
+  claim every maker: Neighbor { is_told(result.round, maker, out) }
+
   out.push("THREATS AND A WET DOG (seed {seed})")
   out.push("Hang your washing to dry, and scare Bea and Cal out of getting it soaked.")
   out.push("The dog shakes when the round ends. Type help for the rules.")
@@ -27,6 +29,11 @@ pub fn Session.start(seed: u64, edit out: List<Text>) -> Session {
 
 pub fn Session.respond(edit self, line: Str) -> List<Text> {
   require not @is_finished
+
+  // Each threat is announced, just as it was posted, before the player is asked for another line.
+  claim every maker: Neighbor {
+    is_told(@round, maker, result) or is_old_news(old @round, @round, maker)
+  }
 
   var out = List<Text>()
   @obey(commands.parse(line), edit out) catch problem {
@@ -42,6 +49,10 @@ pub fn Session.respond(edit self, line: Str) -> List<Text> {
 }
 
 fn Session.obey(edit self, command: commands.Command, edit out: List<Text>) {
+  claim every maker: Neighbor {
+    is_told(@round, maker, out) or is_old_news(old @round, @round, maker)
+  }
+
   match command {
     :play(_) | :post(_) | :preview(_) | :hint if @round.is_over() => out.push("This round is over.")
     :play(move) => {
@@ -98,6 +109,8 @@ fn Session.prompt(self, edit out: List<Text>) {
 }
 
 fn Session.open_round(edit self, edit out: List<Text>) {
+  claim tells_news(old @round, @round, old out, out)
+
   out.push("")
   out.push("=== Round {@game.rounds_played + 1} of {round_count} ===")
   out.push("Everyone's wash: {basket(@round.yard, :you)}. {does(@round.mover, "start")}.")
@@ -106,6 +119,11 @@ fn Session.open_round(edit self, edit out: List<Text>) {
 
 // Every threat goes through here, so it's announced before the next move is made.
 fn Session.post(edit self, threat: Threat, edit out: List<Text>) {
+  claim if succeeds {
+    @round.pledge(@round.mover) == :armed(threat)
+      and out == old out + [tell_posting(@round.mover, threat)]
+  }
+
   @round.post(threat)
   out.push(tell_posting(@round.mover, threat))
 }
@@ -127,7 +145,11 @@ fn tell_chain(deeds: [Deed], after: Round) -> List<Text> {
 
 // Goes on until the player's turn, or the end of the round.
 fn Session.let_neighbors_play(edit self, edit out: List<Text>) {
+  claim tells_news(old @round, @round, old out, out)
+
   while not @round.is_over() and @round.mover != :you {
+    invariant tells_news(old @round, @round, old out, out)
+
     plan = plan_turn(@round)
     if plan.posting is some(posting) {
       @post(posting.threat, edit out) catch _ { panic("a neighbor only plans a legal threat") }
@@ -171,4 +193,27 @@ fn verdict(leaders: [Neighbor]) -> Text {
     [one, other] => "{subject(one)} and {subject(other)} share the win."
     else => "All three of you share the win. The dog is delighted."
   }
+}
+
+spec fn posted(round: Round, maker: Neighbor) -> Threat? {
+  if round.pledge(maker) is :armed(threat) | :fired(threat) { threat } else { none }
+}
+
+// Any threat that this neighbor has posted in the round is announced in these lines.
+spec fn is_told(round: Round, maker: Neighbor, lines: [Text]) -> Bool {
+  if posted(round, maker) is some(threat) { lines.has(tell_posting(maker, threat)) }
+}
+
+// The threat was there already. One that's posted again in a new round is news again.
+spec fn is_old_news(before: Round, after: Round, maker: Neighbor) -> Bool {
+  posted(after, maker) == posted(before, maker) and after.turns_left <= before.turns_left
+}
+
+// Play went on within one round, no line was dropped, and each new threat was announced.
+spec fn tells_news(before: Round, after: Round, earlier: [Text], lines: [Text]) -> Bool {
+  after.turns_left <= before.turns_left
+    and (every line in earlier { lines.has(line) })
+    and every maker: Neighbor {
+      is_told(after, maker, lines) or is_old_news(before, after, maker)
+    }
 }
