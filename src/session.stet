@@ -2,7 +2,7 @@
 import ./commands
 import ./computer { plan_turn }
 import ./game { Game, round_count }
-import ./moves { Move, Refusal }
+import ./moves { Move, Refusal, is_legal }
 import ./narration { does, subject, tell_deed, tell_firing, tell_motive, tell_posting }
 import ./picture { basket, draw_stakes, draw_yard }
 import ./round { PostRefusal, Round, turns_each }
@@ -11,11 +11,11 @@ import ./yard { Neighbor }
 
 const help: Str = embed "help.txt"
 
-// Between lines, either it's the player's turn or the round is over.
 pub type Session { game: Game, round: Round, pub readonly is_finished: Bool = false }
 
 pub fn Session.start(seed: u64, edit out: List<Text>) -> Session {
   claim every maker: Neighbor { is_told(result.round, maker, out) }
+  claim result.awaits_player()
 
   out.push("THREATS AND A WET DOG (seed {seed})")
   out.push("Hang your washing to dry, and scare Bea and Cal out of getting it soaked.")
@@ -35,6 +35,12 @@ pub fn Session.respond(edit self, line: Str) -> List<Text> {
     is_told(@round, maker, result) or is_old_news(old @round, @round, maker)
   }
 
+  // The player is never asked to move for a neighbor.
+  claim if (old self).awaits_player() { @awaits_player() }
+
+  // A line that's mistyped or refused costs nothing.
+  claim if commands.parse failed or Session.obey failed { self == old self }
+
   var out = List<Text>()
   @obey(commands.parse(line), edit out) catch problem {
     out.push(match problem {
@@ -51,6 +57,28 @@ pub fn Session.respond(edit self, line: Str) -> List<Text> {
 fn Session.obey(edit self, command: commands.Command, edit out: List<Text>) {
   claim every maker: Neighbor {
     is_told(@round, maker, out) or is_old_news(old @round, @round, maker)
+  }
+
+  claim if (old self).awaits_player() { @awaits_player() }
+
+  // A move or a threat is refused just when the rules refuse it, and then nothing changes.
+  claim fails
+    == (not (old @round).is_over() and match command {
+      :play(move) | :preview(move) => not is_legal(old @round.yard, old @round.mover, move)
+      :post(threat) => (old @round).post_refusal(threat.target) is not none
+      else => false
+    })
+
+  claim if fails { self == old self }
+
+  // Looking is free.
+  claim if command is :preview(_) | :hint | :show_yard | :help { self == old self }
+
+  // The threat that's armed is the one that was typed, and posting it costs no turn.
+  claim if succeeds and not (old @round).is_over() and command is :post(threat) {
+    @round.pledge(@round.mover) == :armed(threat)
+      and @round.mover == old @round.mover
+      and @round.turns_left == old @round.turns_left
   }
 
   match command {
@@ -110,6 +138,7 @@ fn Session.prompt(self, edit out: List<Text>) {
 
 fn Session.open_round(edit self, edit out: List<Text>) {
   claim tells_news(old @round, @round, old out, out)
+  claim @awaits_player()
 
   out.push("")
   out.push("=== Round {@game.rounds_played + 1} of {round_count} ===")
@@ -146,6 +175,7 @@ fn tell_chain(deeds: [Deed], after: Round) -> List<Text> {
 // Goes on until the player's turn, or the end of the round.
 fn Session.let_neighbors_play(edit self, edit out: List<Text>) {
   claim tells_news(old @round, @round, old out, out)
+  claim @awaits_player()
 
   while not @round.is_over() and @round.mover != :you {
     invariant tells_news(old @round, @round, old out, out)
@@ -194,6 +224,8 @@ fn verdict(leaders: [Neighbor]) -> Text {
     else => "All three of you share the win. The dog is delighted."
   }
 }
+
+spec fn Session.awaits_player(self) -> Bool { @round.is_over() or @round.mover == :you }
 
 spec fn posted(round: Round, maker: Neighbor) -> Threat? {
   if round.pledge(maker) is :armed(threat) | :fired(threat) { threat } else { none }

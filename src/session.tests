@@ -27,10 +27,22 @@ test "a mistyped or illegal command is explained, and costs nothing" {
   expect session == before
 }
 
+test "looking at the yard or the help, or an empty line, costs no turn" {
+  var session = started(3)
+  shown = session.respond("hang sheet a2")
+  before = copy session
+  prompt = shown[shown.size - 1]
+  view = session.respond("yard")
+  expect view.has(draw_yard(session.round.yard, :dripping)[5]) and shown.ends_with(view)
+  expect session.respond("help").join("\n") == help + prompt
+  expect session.respond("") == [prompt]
+  expect session == before
+}
+
 test "after the shake, the game waits for the player" {
   var session = started(3)
   for _ in 0..turns_each { _ = session.respond("pass") }
-  expect session.respond(each("throw a", "threat bea throws throw"))
+  expect session.respond(each("throw a", "threat bea throws throw", "try pass", "hint"))
     == ["This round is over.", "> Press Enter for the next round."]
   expect session.respond("").has("=== Round 2 of 3 ===")
 }
