@@ -200,6 +200,17 @@ fn Session.show_yard(self, edit out: List<Text>) {
 }
 
 fn Session.shake(edit self, edit out: List<Text>) {
+  // The winner is named from the totals, once this round has been added to them.
+  claim every owner: Neighbor {
+    @game.score(owner) == (old @game).score(owner) + @round.yard.dry_points(owner)
+  }
+
+  claim if @game.next_round() is none {
+    @is_finished and out.last() == verdict(@game.leaders())
+  } else {
+    @is_finished == old @is_finished
+  }
+
   @game.shake(@round)
   out.push("")
   out.push("The dog plants his feet, and SHAKES!")

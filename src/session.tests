@@ -79,10 +79,31 @@ test "typing what the hints say plays a whole game" {
   expect turns == 12
 }
 
-test "a win may be shared" {
-  expect verdict([:cal]) == "Cal wins, with the driest washing in the yard!"
-  expect verdict([:you, :bea]) == "You and Bea share the win."
-  expect verdict(Neighbor.all).starts_with("All three")
+test verdict {
+  [:you]             => "You win, with the driest washing in the yard!"
+  [:bea]             => "Bea wins, with the driest washing in the yard!"
+  [:cal]             => "Cal wins, with the driest washing in the yard!"
+  [:you, :bea]       => "You and Bea share the win."
+  [:you, :cal]       => "You and Cal share the win."
+  [:bea, :cal]       => "Bea and Cal share the win."
+  [:you, :bea, :cal] => "All three of you share the win. The dog is delighted."
+}
+
+test "the last shake gives each score and total, and the best total wins, not the best round" {
+  var game = Game(0)
+  game.shake(Round(sketch('a', ["d1 bea sheet", "e1 you sock"]), :you, turns: 0))
+  game.shake(Round(sketch('a', ["a1 cal sheet", "a2 bea sock"]), :you, turns: 0))
+  yard = sketch('a', ["a1 you sheet", "c2 you shirt", "d1 cal sheet", "e3 bea sock"])
+  var session = Session { game, round: Round(yard, :you, turns: 1) }
+  expect session.respond("pass").last_items(5) == [
+    "You score 4, for a total of 7.",
+    "Bea scores 1, for a total of 12.",
+    "Cal scores 9, for a total of 9.",
+    "",
+    "Bea wins, with the driest washing in the yard!",
+  ]
+
+  expect session.is_finished
 }
 
 // All that's printed in a game whose player makes random moves and threats.
