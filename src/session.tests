@@ -2,6 +2,7 @@ import random
 import ./commands { spell_move, spell_threat }
 import ./moves { legal_moves }
 import ./sketch { sketch }
+import ./spectator { announced_deed, follow }
 import ./threats { Condition, Penalty }
 
 fn started(seed: u64) -> Session {
@@ -129,10 +130,19 @@ fn random_game(seed: u64) -> List<Text> {
       rng.choice(legal_moves(session.round.yard, :you)) else panic("passing is always legal")
     }
 
-    out.append(session.respond(spell_move(move)))
+    before = copy session.round
+    reply = session.respond(spell_move(move))
+    expect announced_deed(before, reply[0])?.move == move
+    out.append(reply)
   }
 
-  out.join("\n").lines().map(line => "{line}")
+  out
+}
+
+test "a spectator can follow a whole game from what's printed" {
+  set_time_limit(120s)
+  seed = u64(each(100..112))
+  follow(seed, random_game(seed))
 }
 
 test "in whole games, a threat is printed once, before the move that fires it, and fires once" {
@@ -141,7 +151,7 @@ test "in whole games, a threat is printed once, before the move that fires it, a
   for seed in 0..12 {
     // A threat is public once a chosen move has been printed after it.
     var posted = Set<Text>(), public = Set<Text>(), fired = Set<Text>(), moves = 0
-    for line in random_game(u64(seed)) {
+    for line in random_game(u64(seed)).join("\n").lines() {
       expect line.size <= 80
       match line.words().list() {
         ["===", ..] => {
