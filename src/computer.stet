@@ -1,6 +1,6 @@
 // How a computer neighbor takes its turn. It only proposes: the round checks what it does.
 import ./lookahead { Forecast, forecast, forecast_after }
-import ./moves { Move }
+import ./moves { Move, is_legal }
 import ./round { Round }
 import ./threats { Condition, Penalty, Threat }
 import ./yard { Neighbor }
@@ -20,6 +20,13 @@ pub data Plan { posting: Posting?, move: Move }
 // Tries every threat that the mover could post, and looks ahead to see what each would change.
 pub fn plan_turn(round: Round) -> Plan {
   require not round.is_over()
+
+  // The round will accept this plan, so a computer neighbor or a hint never breaks a rule.
+  claim is_legal(round.yard, round.mover, result.move)
+  claim if result.posting is some(posting) { round.post_refusal(posting.threat.target) is none }
+
+  // A threat that should sway nobody is only posted when there won't be another chance.
+  claim if result.posting is some(posting) and posting.motive is :pays_off { round.turns_left <= 4 }
 
   maker = round.mover
   quiet = forecast(round)
@@ -45,6 +52,8 @@ pub fn plan_turn(round: Round) -> Plan {
 }
 
 fn possible_threats(round: Round) -> List<Threat> {
+  claim every threat in result { round.post_refusal(threat.target) is none }
+
   var threats = List<Threat>()
   for target in Neighbor.all {
     if round.post_refusal(target) is not none { continue }

@@ -20,6 +20,34 @@ test "a neighbor with nothing at stake posts no threat" {
   expect plan_turn(bea_then_you('a', [])) == Plan { posting: none, move: :pass }
 }
 
+test "at its last chance, a neighbor posts a threat just if one would gain, and picks the best" {
+  set_time_limit(120s)
+  var round = Game(u64(each(0..6))).next_round() else panic("a game has a round")
+  while round.turns_left >= 2 {
+    if round.turns_left <= 4 {
+      var leads: List<Int> = [forecast(round).lead(round.mover)]
+      for target in Neighbor.all {
+        for condition in Condition.all {
+          for penalty in Penalty.all {
+            var trial = copy round
+            trial.post(Threat { target, condition, penalty }) catch _ { continue }
+            leads.push(forecast(trial).lead(round.mover))
+          }
+        }
+      }
+
+      plan = plan_turn(round)
+      var planned = copy round
+      if plan.posting is some(posting) { planned.post(posting.threat) }
+      expect (plan.posting is not none) == (leads.max() != leads[0])
+      expect forecast_after(planned, plan.move).lead(round.mover) == leads.max()
+    }
+
+    // Nobody really posts, so everyone still has a threat at their last chance.
+    _ = round.play(forecast(round).moves[0])
+  }
+}
+
 test "computer neighbors play legally, and a target that they expect to sway would be" {
   set_time_limit(120s)
   var round = Game(u64(each(0..8))).next_round() else panic("a game has a round")

@@ -1,6 +1,6 @@
 // Predicts the next few moves, supposing that each neighbor does what's best for themselves. It
 // plays them on copies of the real round, so it sees just the threats that everyone can see.
-import ./moves { Move, legal_moves }
+import ./moves { Move, is_legal, legal_moves }
 import ./round { Round }
 import ./yard { Neighbor, Peg, all_pegs, points }
 
@@ -22,6 +22,10 @@ fn lead(prospects: [Int; 3], who: Neighbor) -> Int { 3 * prospects[Int(who)] - p
 
 // Predicts the mover's best move, and what follows from it.
 pub fn forecast(round: Round, turns: Int = horizon) -> Forecast {
+  claim if turns != 0 and not round.is_over() {
+    result.moves.first() is some(move) and is_legal(round.yard, round.mover, move)
+  }
+
   if turns == 0 or round.is_over() { return Forecast { moves: [], prospects: prospects(round) } }
 
   var moves = legal_moves(round.yard, round.mover)
@@ -35,6 +39,8 @@ pub fn forecast(round: Round, turns: Int = horizon) -> Forecast {
 
 // Predicts what follows if the mover makes this legal move.
 pub fn forecast_after(round: Round, move: Move, turns: Int = horizon) -> Forecast {
+  claim result.moves.first() == move
+
   var line = forecast(after(round, move), turns - 1)
   line.moves.insert(0, move)
   line

@@ -79,6 +79,8 @@ spec fn stock(yard: Yard, garment: Garment) -> Int {
 
 // Passing comes first, so that a search which keeps the first of equal moves does nothing needless.
 pub fn legal_moves(yard: Yard, actor: Neighbor) -> List<Move> {
+  claim every move in result { is_legal(yard, actor, move) }
+
   var moves: List<Move> = [:pass]
   for peg in all_pegs {
     for kind in Kind.all { moves.push(:hang(kind, peg)) }
