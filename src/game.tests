@@ -14,6 +14,19 @@ test "each neighbor starts one round, and everyone gets the same wash" (seed: u6
   expect starters == [:you, :bea, :cal]
 }
 
+test "each round deals three or four garments and four turns each, and the dog starts anywhere" {
+  var lanes = Set<Int>()
+  for seed in 0..100 {
+    for round in Game(u64(seed)).openings {
+      expect round.yard.baskets[0].sum() is 3 | 4
+      expect round.turns_left == 12
+      lanes.add(round.yard.dog)
+    }
+  }
+
+  expect lanes.size == 5
+}
+
 test "a seed repeats its game, and another seed deals another" {
   expect Game(1) == Game(1) and Game(1) != Game(2)
 }

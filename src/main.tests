@@ -14,6 +14,24 @@ test "each prompt is printed before the next line is read" with scenarios {
   })
 }
 
+// The proofs about what's announced stop at the session, so this covers the rest of the way.
+test "every line of a whole game is printed, in order, and then it exits" with scenarios {
+  var typed = "", lines = List<Text>()
+  var session = Session.start(7, edit lines)
+  for _ in 0..3 {
+    for line in "threat bea throws throw,hang sheet e3,throw e,pass,pass,pass,next".split(',') {
+      typed.add("{line}\n")
+      if not session.is_finished { lines.append(session.respond(line)) }
+    }
+  }
+
+  expect session.is_finished and lines.any(line => line.contains("threatens"))
+  with_game(() => {
+    result = run_command("--seed 7", input: typed)
+    expect result.exit_code == 0 and result.stdout == lines.join("\n") + "\n"
+  })
+}
+
 test "bytes that aren't text are refused, and the end of input ends the game" with scenarios {
   with_game(() => {
     result = run_command("", input: [0xff, 0x1b, '\n'])

@@ -1,4 +1,4 @@
-import ./sketch { sketch }
+import ./sketch { lane, peg, sketch }
 import ./threats { Threat }
 import ./yard { all_pegs }
 
@@ -33,6 +33,25 @@ test "the stakes show each basket, and each armed threat in full" {
     "Bea       0        0  ARMED    sheet, shirt",
     "Cal       0        0  unused   sheet, shirt",
     "Bea to you: \"If you hide behind my washing, I unpeg your shelter.\"",
+  ]
+}
+
+test "the stakes show the totals so far, and just the threats that can still fire" {
+  var game = Game(0)
+  game.shake(Round(sketch('a', ["e1 you sheet", "d1 bea shirt", "c3 cal sock"]), :you, turns: 0))
+  var round = Round(sketch('a', ["e2 cal sock"]), :you)
+  round.post(Threat { target: :bea, condition: :throws, penalty: :unpeg })
+  _ = round.play(:hang(:sheet, peg("d3")))
+  round.post(Threat { target: :cal, condition: :splashes, penalty: :throw })
+  _ = round.play(:throw(lane('a')))
+  round.post(Threat { target: :you, condition: :uncovers, penalty: :unpeg })
+  expect draw_stakes(game, round) == [
+    "      score  dry now  threat   basket",
+    "You       9        3  fired    shirt",
+    "Bea       6        0  ARMED    sheet, shirt",
+    "Cal       1        2  ARMED    sheet, shirt",
+    "Bea to Cal: \"If you splash my washing, I throw the ball at your washing.\"",
+    "Cal to you: \"If you uncover my washing, I unpeg your shelter.\"",
   ]
 }
 

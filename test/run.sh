@@ -18,4 +18,10 @@ tail -n 1 first | grep -q 'win'
 grep -q "That isn't a command" long
 grep -q 'You go indoors' long
 
+# Input that can't be read is reported, and exits with 2.
+status=0
+"$PROGRAM" < . > /dev/null 2> complaint || status=$?
+test "$status" = 2
+grep -q '^wetdog: ' complaint
+
 "$PROGRAM" --help | grep -q usage
