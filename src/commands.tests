@@ -6,7 +6,7 @@ test "every move and threat can be typed" (move: Move, threat: Threat) {
 
 test "case, spacing and small words don't matter" {
   expect parse("  Hang SHEET\ton e3 ") == :play(:hang(:sheet, Peg { lane: 4, line: 2 }))
-  expect parse("throw to a") == :play(:throw(0))
+  expect parse(each("throw to a", "throw at a")) == :play(:throw(0))
   expect parse("threat if Bea uncovers then throw")
     == :post(Threat { target: :bea, condition: :uncovers, penalty: :throw })
   expect parse(" ") == :proceed

@@ -40,6 +40,15 @@ test "bytes that aren't text are refused, and the end of input ends the game" wi
   })
 }
 
+test "a game with no seed gets a fresh one, which replays it" with scenarios {
+  with_game(() => {
+    first = run_command("", input: "pass\n").stdout
+    expect run_command("", input: "pass\n").stdout != first
+    seed = first.lines()[0].trim_prefix("THREATS AND A WET DOG (seed ").trim_suffix(")")
+    expect run_command("--seed {seed}", input: "pass\n").stdout == first
+  })
+}
+
 test "a bad option is reported before the game starts" with scenarios {
   with_game(() => {
     result = run_command(each("--seed -1", "--seed dog", "--dogs 2"))

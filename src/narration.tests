@@ -56,3 +56,28 @@ test "a firing says when it hurts its maker, or does nothing" {
   expect tell_firing(tit_for_tat, deed(:bea, :pass))
     == "!! Bea's threat fires, but there's no washing in the open to aim at."
 }
+
+test "a firing that costs its maker nothing, or finds no shelter, says just that" {
+  expect tell_firing(tit_for_tat, deed(:bea, :throw(lane('d'))))
+    == "!! Bea's threat fires! Bea throws the ball to lane d, and the dog chases it."
+  expect tell_firing(Threat { ..tit_for_tat, penalty: :unpeg }, deed(:cal, :pass))
+    == "!! Cal's threat fires, but there's no shelter to take away."
+}
+
+test "a motive names the target, and the moves that it's between" {
+  motive = Posting {
+    threat: tit_for_tat,
+    motive: :sways(:shift(peg("a1"), peg("c2")), :hang(:sock, peg("e3"))),
+  }
+
+  expect tell_motive(:cal, motive)
+    == "  Cal reckons you would move a1 to c2,\n  but will now hang a sock on e3."
+  expect tell_motive(:cal, Posting { threat: tit_for_tat, motive: :pays_off })
+    == "  Cal reckons that won't stop you, but will pay off anyway."
+}
+
+test tell_post_refusal {
+  :already_posted => "You've already posted your threat for this round."
+  :against_self   => "You can only threaten bea or cal."
+  :too_late(:cal) => "It's too late: Cal has no turn left in this round."
+}

@@ -58,3 +58,8 @@ test "the stakes show the totals so far, and just the threats that can still fir
 test "any threat fits on a line" (maker: Neighbor, threat: Threat) {
   expect tell_threat(maker, threat).size <= 80
 }
+
+test basket {
+  Yard(0, [2, 0, 1]), :bea => "sheet, sheet, sock"
+  Yard(0, [0, 0, 0]), :bea => "empty"
+}

@@ -65,6 +65,24 @@ test "trying a move shows the threats that it would fire, and changes nothing" {
   expect session == Session { game: Game(0), round }
 }
 
+test "a preview gives each neighbor's own dry points" {
+  yard = sketch('a', ["a1 you sock", "c1 bea shirt", "e3 cal sock"])
+  var session = Session { game: Game(0), round: Round(yard, :you) }
+  expect session.respond("try hang sheet d1")[2]
+    == "Dry points would be: You 9, Bea 6, Cal 1. Nothing has really happened yet."
+}
+
+test "a hint gives the threat that a neighbor would post, and the reason" {
+  var yard = sketch('a', ["a1 cal sheet", "d1 you sheet", "e1 you sheet"])
+  yard.baskets = [[0; 3]; 3]
+  var session = Session { game: Game(0), round: Round(yard, :you, turns: 3) }
+  plan = plan_turn(session.round)
+  posting = plan.posting else panic("Cal would soak the sheets unless he's threatened")
+  reply = session.respond("hint")
+  expect reply[0] == "Hint: {spell_threat(posting.threat)}, and then {spell_move(plan.move)}"
+  expect reply[1].starts_with("  You reckon Cal would throw the ball")
+}
+
 test "typing what the hints say plays a whole game" {
   var session = started(5), turns = 0
   while not session.is_finished {

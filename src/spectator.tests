@@ -9,7 +9,13 @@ import ./round { Round }
 import ./threats { Condition, Deed, Penalty, Threat }
 import ./yard { Neighbor }
 
-type Spectator { game: Game, round: Round, turns_taken: Int = 0, due: List<Text> = [] }
+type Spectator {
+  game: Game,
+  round: Round,
+  turns_taken: Int = 0,
+  due: List<Text> = [],
+  is_owed_reason: Bool = false,  // a computer neighbor has just posted a threat
+}
 
 // Checks all that a whole game printed. A threat of the player's may have been refused.
 pub fn follow(seed: u64, printed: [Text]) {
@@ -31,16 +37,17 @@ pub fn follow(seed: u64, printed: [Text]) {
 // Takes a line that depends on somebody's choice.
 fn Spectator.hear(edit self, line: Str) {
   mover = @round.mover
-  if announced_threat(mover, line) is some(threat) {
+  if replace(edit @is_owed_reason, false) {
+    expect line.starts_with("  {subject(mover)} reckons")
+  } else if announced_threat(mover, line) is some(threat) {
     @round.post(threat)
-    if mover is :you { @prompt() }
+    if mover is :you { @prompt() } else { @is_owed_reason = true }
   } else if announced_deed(@round, line) is some(deed) {
     @play(deed)
-  } else if mover is :you {
+  } else {
+    expect mover is :you
     expect ["You've already", "You can only", "It's too late"].any(start => line.starts_with(start))
     @prompt()
-  } else {
-    expect line.starts_with("  {subject(mover)} reckons") and @round.pledge(mover) is :armed(_)
   }
 }
 
