@@ -108,6 +108,8 @@ pub fn Round.play(edit self, move: Move) -> List<Deed> {
   var deeds: List<Deed> = [perform(@yard, @mover, move)]
   while @next_to_fire(deeds) is some((maker, threat)) {
     invariant is_chain(old self, move, deeds)
+
+    // Each forced deed spends an armed threat, which is why a chain has four deeds at the most.
     invariant deeds.size + @armed_count() == 1 + (old self).armed_count()
     invariant every other: Neighbor {
       if @pledge(other) == (old self).pledge(other) {

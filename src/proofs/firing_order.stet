@@ -23,12 +23,6 @@ proof fn next_in_turn_is_next_in_order(start: Round, now: Round, deeds: [Deed], 
     if other != maker and now.set_off_at(other, deeds) is not none {
       goes_before(start, deeds, maker, other)
     }
-  }
-
-  prove every other: Neighbor {
-    if other != maker and now.set_off_at(other, deeds) is not none {
-      goes_before(start, deeds, maker, other)
-    }
   } by {
     if now.set_off_at(other, deeds) is some(other_at) and now.set_off_at(maker, deeds) is some(at) {
       prove now.armed_count() >= 2
@@ -46,6 +40,7 @@ proof fn next_in_turn_is_next_in_order(start: Round, now: Round, deeds: [Deed], 
   }
 }
 
+// A new deed doesn't change when a threat was set off, and any that it sets off join at the back.
 proof fn firing_keeps_order(start: Round, was: Round, now: Round, deeds: [Deed], forced: Deed) {
   require is_in_order(start, deeds), is_queue(start, was, deeds), deeds.size >= 1
   require every at in 1..deeds.size { start.set_off_at(deeds[at].actor, deeds) is not none }
