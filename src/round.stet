@@ -23,6 +23,17 @@ pub type Round {
     if @pledges[Int(maker)] is :armed(threat) { threat.target != maker }
   }
 
+  // No method, even one that's added later, takes a threat back, alters it or arms it again.
+  claim every method {
+    every maker: Neighbor {
+      match (old @pledges)[Int(maker)] {
+        :unposted => true
+        :armed(threat) => @pledges[Int(maker)] is :armed(same) | :fired(same) and same == threat
+        :fired(threat) => @pledges[Int(maker)] == :fired(threat)
+      }
+    }
+  }
+
 pub fn Round.new(yard: Yard, starter: Neighbor, turns: Size = 3 * turns_each) -> Round {
   claim every maker: Neighbor { result.pledge(maker) == :unposted }
 
