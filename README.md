@@ -55,19 +55,34 @@ tell you what they think it will change.
 
 ## What's proved, and what's tested
 
-Proved, for every yard and move:
+Proved, for every yard, move and line that's typed:
 
-- An armed threat fires if and only if the move, or a forced move after it, meets its condition.
-  It then forces its penalty, which is always a legal move. Just what meets each condition, and
-  where each penalty is aimed, is tested against a separate model.
-- A threat fires at most once, and a chain ends after three at the most.
-- Only a threat that was posted before a move can fire from it. A neighbor's threat can't be
-  replaced or posted again in that round. That it's also printed before the move is only tested.
+- An armed threat fires if and only if the move, or a forced move after it, meets its condition as
+  the table above gives it. Passing sets off nothing.
+- A threat that fires forces its penalty, which is always a legal move. It's aimed at the target's
+  best garment that it can reach, and it only does nothing if there's none.
+- A threat fires at most once, and a chain ends after three at the most. Threats fire in the order
+  that they were set off, and in turn order from the offender if one move set off two.
+- Only a threat that was posted before a move can fire from it. It can't be taken back, replaced or
+  posted again in that round.
+- Each threat is announced, just as it was posted, in the lines that come before your next command
+  is read. That the announcement's words mean the right thing, that those lines reach the screen,
+  and that it comes before a computer neighbor's move too, are only tested.
 - The spray soaks the first garment in each lane that it covers, and nothing else.
-- A peg scores for a neighbor just when their own dry garment hangs on it. The amounts, and who
-  wins, are only tested.
-- No move loses or doubles a garment, or touches another neighbor's.
-- A move or a threat that's refused leaves the round as it was.
+- Each neighbor scores their own dry garments, by the amounts above, and a shake adds that to their
+  total. The last shake names those with the best total. The wording of the scores and the result,
+  and that each of the three rounds is counted once, are only tested.
+- A move is accepted just when the table above allows it, and changes just the pegs that it names.
+  No move loses or doubles a garment, or touches another neighbor's.
+- A command that's mistyped or refused changes nothing, and nor does `try`, `hint`, `yard` or
+  `help`. You're never asked to move for a neighbor. Which command a line stands for is only tested.
+- A computer neighbor only plans a legal move and a threat that it may post. They're also checked as
+  yours are, on every turn.
 
-Reading commands, the drawing, the sentences and the computer's choices are only tested. The
-computer's moves and threats go through the same checks as yours, on every turn.
+The proofs don't rule out a crash. Sums, indexes and the program's own assumptions are checked as it
+runs, and it stops if one is wrong.
+
+The deal, the drawing, the sentences, the exit codes and how well the computer chooses are only
+tested. One test replays whole games from what they print, and checks the threats, moves, firings,
+pictures, scores and prompts against its replay. The conditions, the penalties and the scores are
+also tested against separate models.
