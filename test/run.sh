@@ -24,4 +24,16 @@ status=0
 test "$status" = 2
 grep -q '^wetdog: ' complaint
 
+# Once output is lost the game stops, and doesn't wait for a move from a player who can't see it.
+mkfifo keyboard
+status=0
+timeout 20 "$PROGRAM" <> keyboard > /dev/full 2> complaint || status=$?
+test "$status" = 101
+test -s complaint
+
+# If the reader has just left, it stops without a word.
+{ yes help | timeout 20 "$PROGRAM" 2> complaint || echo $? > status; } | head -n 1 > /dev/null
+test "$(cat status)" = 141
+test ! -s complaint
+
 "$PROGRAM" --help | grep -q usage
