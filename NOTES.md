@@ -33,3 +33,4 @@ SPEC.md is a short brief, so these were decided here. The owner may want them ot
 - After a shake, the game waits for an empty line or `next`.
 - Commands ignore case, and the words at, if, on, then and to.
 - Quitting, or the end of input, leaves the game unfinished and exits with 0. A bad option or unreadable input exits with 2.
+- If its output can't be written, the game stops at once and exits with 101, or quietly with 141 if the reader has closed the pipe.

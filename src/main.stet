@@ -13,8 +13,13 @@ Options is cli.Cli
 // A seed that the program picks is short, so that it's easy to type again.
 const fresh_seeds = 1_000_000
 
+type LostOutput { cause: io.Error }
+
+// Fails as soon as a write does, so that the player never moves without seeing the threats.
 fn print(lines: [Text]) {
-  for line in lines { Console.print(line) }
+  for line in lines {
+    io.write_stdout("{line}\n") catch cause { fail LostOutput { cause } }
+  }
 }
 
 fn play(seed: u64) {
@@ -23,7 +28,7 @@ fn play(seed: u64) {
   print(opening)
   while not session.is_finished {
     line = input.read_line() else {
-      Console.print("The input ended, so the game is left unfinished.")
+      print(["The input ended, so the game is left unfinished."])
       return
     }
 
@@ -34,7 +39,13 @@ fn play(seed: u64) {
 fn main() -> u8 {
   options = cli.read<Options>("wetdog") catch e { return cli.report(e) }
   play(options.seed else u64(Random.below(fresh_seeds))) catch e {
-    return io.report(2, "wetdog: {e}")
+    return match e {
+      io.Error(unread) => io.report(2, "wetdog: {unread}")
+
+      // These are the codes that any Stet program has for a closed pipe and for lost output.
+      LostOutput(lost) if lost.cause.reason is :closed => 141
+      LostOutput(lost) => io.report(101, "wetdog: {lost.cause}")
+    }
   }
 
   0
