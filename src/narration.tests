@@ -64,6 +64,20 @@ test "a firing that costs its maker nothing, or finds no shelter, says just that
     == "!! Cal's threat fires, but there's no shelter to take away."
 }
 
+// What's printed when this threat fires in this yard and has nothing to act on, if that's so.
+fn fizzled(maker: Neighbor, threat: Threat, yard: Yard) -> Text? {
+  if threat.forced_move(maker, yard) is not :pass { return none }
+  tell_firing(threat, Deed { actor: maker, move: :pass, before: yard, after: yard })
+}
+
+test "a threat that does nothing doesn't deny the shelter or the washing that's in the picture" {
+  yard = sketch('a', ["a1 bea sock", "a2 bea shirt", "a3 you sheet", "e1 cal sheet"])
+  expect fizzled(:bea, Threat { ..tit_for_tat, penalty: :unpeg }, yard)
+    == "!! Bea's threat fires, but no garment of Bea's alone shelters one of yours."
+  expect fizzled(:bea, tit_for_tat, yard)
+    == "!! Bea's threat fires, but no garment of yours is in the open to aim at."
+}
+
 test "a motive names the target, and the moves that it's between" {
   motive = Posting {
     threat: tit_for_tat,
