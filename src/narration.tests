@@ -1,5 +1,6 @@
 import ./moves { after_move }
 import ./sketch { lane, peg, sketch }
+import ./yard { all_pegs }
 
 fn deed(actor: Neighbor, move: Move) -> Deed {
   before = sketch('e', ["a1 you sock", "a2 bea sheet", "b1 bea shirt"])
@@ -76,6 +77,28 @@ test "a threat that does nothing doesn't deny the shelter or the washing that's 
     == "!! Bea's threat fires, but no garment of Bea's alone shelters one of yours."
   expect fizzled(:bea, tit_for_tat, yard)
     == "!! Bea's threat fires, but no garment of yours is in the open to aim at."
+}
+
+// The owners of what hangs in front of this peg.
+fn shelterers(yard: Yard, peg: Peg) -> List<Neighbor> {
+  yard.lanes[peg.lane][..peg.line].filter_map(hung => hung?.owner)
+}
+
+// Reads a reason as a player would, and looks at the yard to see whether it's so.
+fn is_so(reason: Str, yard: Yard) -> Bool {
+  hung = all_pegs.filter(peg => yard.at(peg) is not none)
+  match reason {
+    "there's no washing in the open to aim at." => hung.all(peg => shelterers(yard, peg) != [])
+    "there's no shelter to take away." => hung.all(peg => shelterers(yard, peg) == [])
+    else => false
+  }
+}
+
+test "the reason why a threat does nothing is true of the yard" (yard: Yard, threat: Threat) {
+  maker = each(threat.target.next, threat.target.next.next)
+  if fizzled(maker, threat, yard) is some(said) {
+    expect said.cut_text(", but ") is (_, some(reason)) and is_so(reason, yard)
+  }
 }
 
 test "a motive names the target, and the moves that it's between" {
