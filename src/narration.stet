@@ -20,6 +20,10 @@ pub fn possessive(who: Neighbor) -> Text {
   if who is :you { "Your" } else { "{subject(who)}'s" }
 }
 
+fn belongings(who: Neighbor) -> Text {
+  if who is :you { "yours" } else { possessive(who) }
+}
+
 // Such as "You hang" or "Bea hangs".
 pub fn does(who: Neighbor, verb: Str) -> Text {
   ending = if who is :you { "" } else if verb.ends_with("s") { "es" } else { "s" }
@@ -38,9 +42,13 @@ table revenge(penalty: Penalty) -> Str {
   :unpeg => "unpeg your shelter"
 }
 
-table fizzle(penalty: Penalty) -> Str {
-  :throw => "there's no washing in the open to aim at"
-  :unpeg => "there's no shelter to take away"
+// Why a threat has nothing to act on.
+fn fizzle(maker: Neighbor, threat: Threat) -> Text {
+  theirs = belongings(threat.target)
+  match threat.penalty {
+    :throw => "no garment of {theirs} is in the open to aim at"
+    :unpeg => "no garment of {belongings(maker)} alone shelters one of {theirs}"
+  }
 }
 
 // The threat in its maker's own words.
@@ -102,7 +110,7 @@ fn kind_at(yard: Yard, peg: Peg) -> Str {
 // Tells of a threat that fired, and the deed that it forced.
 pub fn tell_firing(threat: Threat, deed: Deed) -> Text {
   fires = "!! {possessive(deed.actor)} threat fires"
-  if deed.move is :pass { return "{fires}, but {fizzle(threat.penalty)}." }
+  if deed.move is :pass { return "{fires}, but {fizzle(deed.actor, threat)}." }
   cost = deed.before.dry_points(deed.actor) - deed.after.dry_points(deed.actor)
   ouch = if cost > 0 {
     "\n   Ouch: that costs {object(deed.actor)} {cost.with_noun("dry point", "dry points")}."

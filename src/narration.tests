@@ -55,14 +55,14 @@ test "a firing says when it hurts its maker, or does nothing" {
        Ouch: that costs Bea 6 dry points.
     """
   expect tell_firing(tit_for_tat, deed(:bea, :pass))
-    == "!! Bea's threat fires, but there's no washing in the open to aim at."
+    == "!! Bea's threat fires, but no garment of yours is in the open to aim at."
 }
 
 test "a firing that costs its maker nothing, or finds no shelter, says just that" {
   expect tell_firing(tit_for_tat, deed(:bea, :throw(lane('d'))))
     == "!! Bea's threat fires! Bea throws the ball to lane d, and the dog chases it."
   expect tell_firing(Threat { ..tit_for_tat, penalty: :unpeg }, deed(:cal, :pass))
-    == "!! Cal's threat fires, but there's no shelter to take away."
+    == "!! Cal's threat fires, but no garment of Cal's alone shelters one of yours."
 }
 
 // What's printed when this threat fires in this yard and has nothing to act on, if that's so.
@@ -79,6 +79,14 @@ test "a threat that does nothing doesn't deny the shelter or the washing that's 
     == "!! Bea's threat fires, but no garment of yours is in the open to aim at."
 }
 
+fn named(whose: Str) -> Neighbor {
+  Neighbor.all[["yours", "Bea's", "Cal's"].find(whose) else panic("{whose} is nobody's")]
+}
+
+fn washing(yard: Yard, whose: Str) -> List<Peg> {
+  all_pegs.filter(peg => yard.is_owned_by(peg, named(whose)))
+}
+
 // The owners of what hangs in front of this peg.
 fn shelterers(yard: Yard, peg: Peg) -> List<Neighbor> {
   yard.lanes[peg.lane][..peg.line].filter_map(hung => hung?.owner)
@@ -86,10 +94,11 @@ fn shelterers(yard: Yard, peg: Peg) -> List<Neighbor> {
 
 // Reads a reason as a player would, and looks at the yard to see whether it's so.
 fn is_so(reason: Str, yard: Yard) -> Bool {
-  hung = all_pegs.filter(peg => yard.at(peg) is not none)
-  match reason {
-    "there's no washing in the open to aim at." => hung.all(peg => shelterers(yard, peg) != [])
-    "there's no shelter to take away." => hung.all(peg => shelterers(yard, peg) == [])
+  match reason.words().list() {
+    ["no", "garment", "of", whose, "is", "in", "the", "open", "to", "aim", "at."] =>
+      washing(yard, whose).all(peg => shelterers(yard, peg) != [])
+    ["no", "garment", "of", front, "alone", "shelters", "one", "of", back] =>
+      washing(yard, back.trim_suffix(".")).all(peg => shelterers(yard, peg) != [named(front)])
     else => false
   }
 }
