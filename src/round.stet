@@ -24,15 +24,7 @@ pub type Round {
   }
 
   // No method, even one that's added later, takes a threat back, alters it or arms it again.
-  claim every method {
-    every maker: Neighbor {
-      match (old @pledges)[Int(maker)] {
-        :unposted => true
-        :armed(threat) => @pledges[Int(maker)] is :armed(same) | :fired(same) and same == threat
-        :fired(threat) => @pledges[Int(maker)] == :fired(threat)
-      }
-    }
-  }
+  claim every method { keeps_threats(old self, self) }
 
 pub fn Round.new(yard: Yard, starter: Neighbor, turns: Size = 3 * turns_each) -> Round {
   claim every maker: Neighbor { result.pledge(maker) == :unposted }
@@ -181,6 +173,17 @@ fn Round.next_to_fire(self, deeds: [Deed]) -> (Neighbor, Threat)? {
   }
 
   none
+}
+
+// Each threat that was posted is still there as it was worded, and each that fired is still spent.
+pub spec fn keeps_threats(before: Round, after: Round) -> Bool {
+  every maker: Neighbor {
+    match before.pledge(maker) {
+      :unposted => true
+      :armed(threat) => after.pledge(maker) is :armed(same) | :fired(same) and same == threat
+      :fired(threat) => after.pledge(maker) == :fired(threat)
+    }
+  }
 }
 
 spec fn Round.armed_count(self) -> Int { @pledges.count(pledge => pledge is :armed(_)) }

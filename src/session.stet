@@ -5,13 +5,15 @@ import ./game { Game, round_count }
 import ./moves { Move, Refusal, is_legal }
 import ./narration { does, subject, tell_deed, tell_firing, tell_motive, tell_posting }
 import ./picture { basket, draw_stakes, draw_yard }
-import ./round { PostRefusal, Round, turns_each }
+import ./round { PostRefusal, Round, keeps_threats, turns_each }
 import ./threats { Deed, Threat }
 import ./yard { Neighbor }
 
 const help: Str = embed "help.txt"
 
 pub type Session { game: Game, round: Round, pub readonly is_finished: Bool = false }
+  // A round is only replaced once it's over, so starting again can't take a threat back.
+  claim every method { (old @round).is_over() or keeps_threats(old @round, @round) }
 
 pub fn Session.start(seed: u64, edit out: List<Text>) -> Session {
   claim every maker: Neighbor { is_told(result.round, maker, out) }
@@ -175,10 +177,12 @@ fn tell_chain(deeds: [Deed], after: Round) -> List<Text> {
 // Goes on until the player's turn, or the end of the round.
 fn Session.let_neighbors_play(edit self, edit out: List<Text>) {
   claim tells_news(old @round, @round, old out, out)
+  claim keeps_threats(old @round, @round)
   claim @awaits_player()
 
   while not @round.is_over() and @round.mover != :you {
     invariant tells_news(old @round, @round, old out, out)
+    invariant keeps_threats(old @round, @round)
 
     plan = plan_turn(@round)
     if plan.posting is some(posting) {
