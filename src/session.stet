@@ -40,6 +40,15 @@ pub fn Session.respond(edit self, line: Str) -> List<Text> {
   // The player is never asked to move for a neighbor.
   claim if (old self).awaits_player() { @awaits_player() }
 
+  // A command that's understood is obeyed, once, and there's no other way to make a real move.
+  claim commands.parse failed or Session.obey.calls.size == 1
+  claim before Session.obey(_, command, _) {
+    any commands.parse(typed) returned parsed { typed == line and parsed == command }
+  }
+
+  claim never uses Session.play except [Session.obey]
+  claim never uses Round.play except [Session.play, Session.preview, plan_turn]
+
   // A line that's mistyped or refused costs nothing.
   claim if commands.parse failed or Session.obey failed { self == old self }
 
@@ -75,6 +84,18 @@ fn Session.obey(edit self, command: commands.Command, edit out: List<Text>) {
 
   // Looking is free.
   claim if command is :preview(_) | :hint | :show_yard | :help { self == old self }
+
+  // The only move that's made for the player is the one that was typed, and it takes one turn.
+  claim before Session.play(session, move, _) {
+    session.round.mover != :you or session == old self and command == :play(move)
+  }
+
+  claim if succeeds
+      and (old self).awaits_player()
+      and not (old @round).is_over()
+      and command is :play(move) {
+    Session.play(move: move) returned _ and @round.turns_left == max(old @round.turns_left - 3, 0)
+  }
 
   // The threat that's armed is the one that was typed, and posting it costs no turn.
   claim if succeeds and not (old @round).is_over() and command is :post(threat) {
@@ -160,6 +181,9 @@ fn Session.post(edit self, threat: Threat, edit out: List<Text>) {
 }
 
 fn Session.play(edit self, move: Move, edit out: List<Text>) {
+  claim Round.play.calls.size == 1
+  claim before Round.play(round, played) { round == old @round and played == move }
+
   deeds = @round.play(move)
   out.append(tell_chain(deeds, @round))
 }
@@ -180,9 +204,15 @@ fn Session.let_neighbors_play(edit self, edit out: List<Text>) {
   claim keeps_threats(old @round, @round)
   claim @awaits_player()
 
+  // It never moves for the player.
+  claim before Session.play(session, _, _) { session.round.mover != :you }
+  claim @round.turns_left == max(old @round.turns_left - (old @round).turns_until(:you), 0)
+
   while not @round.is_over() and @round.mover != :you {
     invariant tells_news(old @round, @round, old out, out)
     invariant keeps_threats(old @round, @round)
+    invariant @round.turns_left - @round.turns_until(:you)
+      == old @round.turns_left - (old @round).turns_until(:you)
 
     plan = plan_turn(@round)
     if plan.posting is some(posting) {
