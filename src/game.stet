@@ -24,7 +24,13 @@ pub type Game { openings: List<Round>, pub readonly rounds_played: Size, totals:
     every maker: Neighbor { opening.pledge(maker) == :unposted }
   }
 
+  // A game has three rounds, and everyone has four turns in each.
+  claim @openings.size == 3
+  claim every opening in @openings { opening.turns_left == 12 }
+
 pub fn Game.new(seed: u64) -> Game {
+  claim result.rounds_played == 0 and every owner: Neighbor { result.score(owner) == 0 }
+
   var rng = random.new(seed), openings = List<Round>(), starter = Neighbor.you
   for wash in rng.sample(washes, round_count) {
     openings.push(Round(Yard(rng.below(lane_count), wash), starter))
@@ -39,6 +45,7 @@ pub fn Game.next_round(self) -> Round? { @openings.get(@rounds_played) }
 
 pub fn Game.shake(edit self, finished: Round) {
   require finished.is_over()
+  claim @rounds_played == old @rounds_played + 1
   claim every owner: Neighbor {
     @score(owner) == (old self).score(owner) + finished.yard.dry_points(owner)
   }

@@ -18,6 +18,7 @@ pub type Session { game: Game, round: Round, pub readonly is_finished: Bool = fa
 pub fn Session.start(seed: u64, edit out: List<Text>) -> Session {
   claim every maker: Neighbor { is_told(result.round, maker, out) }
   claim result.awaits_player()
+  claim result.game == Game(seed) and not result.round.is_over() and not result.is_finished
 
   out.push("THREATS AND A WET DOG (seed {seed})")
   out.push("Hang your washing to dry, and scare Bea and Cal out of getting it soaked.")
@@ -36,6 +37,10 @@ pub fn Session.respond(edit self, line: Str) -> List<Text> {
   claim every maker: Neighbor {
     is_told(@round, maker, result) or is_old_news(old @round, @round, maker)
   }
+
+  // Each round is counted once, as it ends. Only the third round or quitting ends the game.
+  claim is_tallied(old self, self)
+  claim if not commands.parse returned :quit { @is_finished == ends_game(old self, self) }
 
   // The player is never asked to move for a neighbor.
   claim if (old self).awaits_player() { @awaits_player() }
@@ -71,6 +76,8 @@ fn Session.obey(edit self, command: commands.Command, edit out: List<Text>) {
   }
 
   claim if (old self).awaits_player() { @awaits_player() }
+  claim is_tallied(old self, self)
+  claim @is_finished == (old @is_finished or command is :quit or ends_game(old self, self))
 
   // A move or a threat is refused just when the rules refuse it, and then nothing changes.
   claim fails
@@ -162,6 +169,9 @@ fn Session.prompt(self, edit out: List<Text>) {
 fn Session.open_round(edit self, edit out: List<Text>) {
   claim tells_news(old @round, @round, old out, out)
   claim @awaits_player()
+  claim if old @round.turns_left > 2 {
+    not @round.is_over() and @game == old @game and @is_finished == old @is_finished
+  }
 
   out.push("")
   out.push("=== Round {@game.rounds_played + 1} of {round_count} ===")
@@ -204,6 +214,9 @@ fn Session.let_neighbors_play(edit self, edit out: List<Text>) {
   claim keeps_threats(old @round, @round)
   claim @awaits_player()
 
+  claim if @round.is_over() { is_counted(@round, old @game, @game) } else { @game == old @game }
+  claim @is_finished == (old @is_finished or @round.is_over() and @game.rounds_played >= 3)
+
   // It never moves for the player.
   claim before Session.play(session, _, _) { session.round.mover != :you }
   claim @round.turns_left == max(old @round.turns_left - (old @round).turns_until(:you), 0)
@@ -235,10 +248,7 @@ fn Session.show_yard(self, edit out: List<Text>) {
 
 fn Session.shake(edit self, edit out: List<Text>) {
   // The winner is named from the totals, once this round has been added to them.
-  claim every owner: Neighbor {
-    @game.score(owner) == (old @game).score(owner) + @round.yard.dry_points(owner)
-  }
-
+  claim is_counted(@round, old @game, @game)
   claim if @game.next_round() is none {
     @is_finished and out.last() == verdict(@game.leaders())
   } else {
@@ -271,6 +281,29 @@ fn verdict(leaders: [Neighbor]) -> Text {
 }
 
 spec fn Session.awaits_player(self) -> Bool { @round.is_over() or @round.mover == :you }
+
+spec fn ends_round(before: Session, after: Session) -> Bool {
+  not before.round.is_over() and after.round.is_over()
+}
+
+spec fn ends_game(before: Session, after: Session) -> Bool {
+  ends_round(before, after) and after.game.rounds_played >= 3
+}
+
+// The totals only change when a round ends.
+spec fn is_tallied(before: Session, after: Session) -> Bool {
+  if ends_round(before, after) {
+    is_counted(after.round, before.game, after.game)
+  } else {
+    after.game == before.game
+  }
+}
+
+spec fn is_counted(round: Round, before: Game, after: Game) -> Bool {
+  after.rounds_played == before.rounds_played + 1 and every owner: Neighbor {
+    after.score(owner) == before.score(owner) + round.yard.dry_points(owner)
+  }
+}
 
 spec fn posted(round: Round, maker: Neighbor) -> Threat? {
   if round.pledge(maker) is :armed(threat) | :fired(threat) { threat } else { none }
