@@ -17,6 +17,10 @@ pub type Session { game: Game, round: Round, pub readonly is_finished: Bool = fa
 
 pub fn Session.start(seed: u64, edit out: List<Text>) -> Session {
   claim every maker: Neighbor { is_told(result.round, maker, out) }
+  claim before Session.play(session, _, lines) {
+    every maker: Neighbor { is_told(session.round, maker, lines) }
+  }
+
   claim result.awaits_player()
   claim result.game == Game(seed) and not result.round.is_over() and not result.is_finished
 
@@ -41,6 +45,13 @@ pub fn Session.respond(edit self, line: Str) -> List<Text> {
   // Each round is counted once, as it ends. Only the third round or quitting ends the game.
   claim is_tallied(old self, self)
   claim if not commands.parse returned :quit { @is_finished == ends_game(old self, self) }
+
+  // That comes before anyone makes another move, even a computer neighbor.
+  claim before Session.play(session, _, lines) {
+    every maker: Neighbor {
+      is_told(session.round, maker, lines) or is_old_news(old @round, session.round, maker)
+    }
+  }
 
   // The player is never asked to move for a neighbor.
   claim if (old self).awaits_player() { @awaits_player() }
@@ -211,6 +222,10 @@ fn tell_chain(deeds: [Deed], after: Round) -> List<Text> {
 // Goes on until the player's turn, or the end of the round.
 fn Session.let_neighbors_play(edit self, edit out: List<Text>) {
   claim tells_news(old @round, @round, old out, out)
+  claim before Session.play(session, _, lines) {
+    tells_news(old @round, session.round, old out, lines)
+  }
+
   claim keeps_threats(old @round, @round)
   claim @awaits_player()
 
