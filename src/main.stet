@@ -17,12 +17,24 @@ type LostOutput { cause: io.Error }
 
 // Fails as soon as a write does, so that the player never moves without seeing the threats.
 fn print(lines: [Text]) {
+  claim if succeeds { io.printed() == lines.flat_map(line => "{line}\n".bytes) }
+
   for line in lines {
     io.write_stdout("{line}\n") catch cause { fail LostOutput { cause } }
   }
 }
 
 fn play(seed: u64) {
+  // Every reply is printed, and the next line is only read once that has succeeded.
+  claim after Session.respond returned reply { print(reply) called }
+  claim before io.Reader.read_line(_, _) {
+    print.calls.size == Session.respond.calls.size + 1
+      and print never failed
+      and if Session.respond called {
+        last Session.respond returned reply and last print(reply) returned _
+      }
+  }
+
   var opening = List<Text>(), input = io.stdin()
   var session = Session.start(seed, edit opening)
   print(opening)
