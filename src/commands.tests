@@ -4,6 +4,20 @@ test "every move and threat can be typed" (move: Move, threat: Threat) {
   expect parse(spell_threat(threat)) == :post(threat)
 }
 
+test "each word that isn't a move stands for its own command" {
+  (line, command) = each(
+    ("hint", Command.hint),
+    ("yard", Command.show_yard),
+    ("help", Command.help),
+    ("?", Command.help),
+    ("next", Command.proceed),
+    ("", Command.proceed),
+    ("quit", Command.quit),
+  )
+
+  expect parse(line) == command
+}
+
 test "case, spacing and small words don't matter" {
   expect parse("  Hang SHEET\ton e3 ") == :play(:hang(:sheet, Peg { lane: 4, line: 2 }))
   expect parse(each("throw to a", "throw at a")) == :play(:throw(0))
