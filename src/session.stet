@@ -42,16 +42,16 @@ pub fn Session.respond(edit self, line: Str) -> List<Text> {
     is_told(@round, maker, result) or is_old_news(old @round, @round, maker)
   }
 
-  // Each round is counted once, as it ends. Only the third round or quitting ends the game.
-  claim is_tallied(old self, self)
-  claim if not commands.parse returned :quit { @is_finished == ends_game(old self, self) }
-
   // That comes before anyone makes another move, even a computer neighbor.
   claim before Session.play(session, _, lines) {
     every maker: Neighbor {
       is_told(session.round, maker, lines) or is_old_news(old @round, session.round, maker)
     }
   }
+
+  // Each round is counted once, as it ends. Only the third round or quitting ends the game.
+  claim is_tallied(old self, self)
+  claim if not commands.parse returned :quit { @is_finished == ends_game(old self, self) }
 
   // The player is never asked to move for a neighbor.
   claim if (old self).awaits_player() { @awaits_player() }
@@ -120,6 +120,11 @@ fn Session.obey(edit self, command: commands.Command, edit out: List<Text>) {
     @round.pledge(@round.mover) == :armed(threat)
       and @round.mover == old @round.mover
       and @round.turns_left == old @round.turns_left
+  }
+
+  // Nothing else posts a threat in the player's name.
+  claim if command is not :post(_) and posted(@round, :you) is not none {
+    posted(@round, :you) == posted(old @round, :you)
   }
 
   match command {
@@ -228,17 +233,18 @@ fn Session.let_neighbors_play(edit self, edit out: List<Text>) {
 
   claim keeps_threats(old @round, @round)
   claim @awaits_player()
-
   claim if @round.is_over() { is_counted(@round, old @game, @game) } else { @game == old @game }
   claim @is_finished == (old @is_finished or @round.is_over() and @game.rounds_played >= 3)
 
-  // It never moves for the player.
+  // It never moves or threatens for the player.
+  claim posted(@round, :you) == posted(old @round, :you)
   claim before Session.play(session, _, _) { session.round.mover != :you }
   claim @round.turns_left == max(old @round.turns_left - (old @round).turns_until(:you), 0)
 
   while not @round.is_over() and @round.mover != :you {
     invariant tells_news(old @round, @round, old out, out)
     invariant keeps_threats(old @round, @round)
+    invariant posted(@round, :you) == posted(old @round, :you)
     invariant @round.turns_left - @round.turns_until(:you)
       == old @round.turns_left - (old @round).turns_until(:you)
 
