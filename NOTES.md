@@ -8,6 +8,7 @@ SPEC.md is a short brief, so these were decided here. The owner may want them ot
 - **When may it be posted?** On its maker's turn, before their move, and only against a neighbor who still has a turn to come. Without that last part, whoever moves last can cancel any threat with one of their own.
 - **Can a threat set off another?** Yes, since the brief speaks of chains. What a threat makes its maker do is judged like any move of theirs.
 - **What if a threat fires and there's nothing for it to do,** such as no washing to aim at? It still fires, does nothing, and is spent.
+- **Should a computer neighbor play to win the game?** It plays for the biggest lead in the round over the average of the other two, and ignores the totals. So does `hint`. Bea's last move can therefore miss a win that was there to take. The alternative is to count the totals in the last round, which would make the neighbors gang up on the leader.
 
 ## Rules that must always hold
 
@@ -28,7 +29,7 @@ SPEC.md is a short brief, so these were decided here. The owner may want them ot
 - A penalty is aimed when it fires. The "best" garment is the one that would score most if dry, and the lane nearest to a wins a tie.
 - Threats fire in the order that they were set off. If one move sets off two, they go in turn order from whoever made it. A threat that has been set off fires even if an earlier one undoes the offense.
 - A forced move costs its maker no turn.
-- A computer neighbor saves its threat for a choice that it expects to change. At its last chance, it posts any threat that it expects to gain by. Its forecast doesn't include threats that haven't been posted, so it can be wrong.
+- A computer neighbor saves its threat for a choice that it expects to change. At its last chance, it posts any threat that it expects to gain by. What it reckons someone will do is a guess: it leaves out threats that haven't been posted, and looks less far ahead for the others than they do for themselves.
 - A tie for the highest total is a shared win.
 - After a shake, the game waits for an empty line or `next`.
 - Commands ignore case, and the words at, if, on, then and to.

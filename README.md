@@ -65,19 +65,23 @@ Proved, for every yard, move and line that's typed:
   that they were set off, and in turn order from the offender if one move set off two.
 - Only a threat that was posted before a move can fire from it. It can't be taken back, replaced or
   posted again in that round.
-- Each threat is announced, just as it was posted, in the lines that come before your next command
-  is read. That the announcement's words mean the right thing, that those lines reach the screen,
-  and that it comes before a computer neighbor's move too, are only tested.
+- Each threat is announced, just as it was posted, before anyone makes another move. The reply to
+  each of your lines is written out in full before the next is read. That the announcement's words
+  mean the right thing, that a reply keeps its lines in the order of play, and that the game's
+  opening lines are printed, are only tested.
 - The spray soaks the first garment in each lane that it covers, and nothing else.
-- Each neighbor scores their own dry garments, by the amounts above, and a shake adds that to their
-  total. The last shake names those with the best total. The wording of the scores and the result,
-  and that each of the three rounds is counted once, are only tested.
+- Each neighbor scores their own dry garments, by the amounts above. That's added to their total
+  once, as the round ends, and nothing else changes a total. Unless you quit, the game ends with the
+  third shake, which names those with the best total. The wording of the scores and the result is
+  only tested.
 - A move is accepted just when the table above allows it, and changes just the pegs that it names.
   No move loses or doubles a garment, or touches another neighbor's.
 - A command that's mistyped or refused changes nothing, and nor does `try`, `hint`, `yard` or
-  `help`. You're never asked to move for a neighbor. Which command a line stands for is only tested.
+  `help`. The move or threat that you choose is the one that's made. You're never asked to move for
+  a neighbor, and the computer never moves or threatens for you. Which command a line stands for is
+  only tested.
 - A computer neighbor only plans a legal move and a threat that it may post. They're also checked as
-  yours are, on every turn.
+  yours are, on every turn. That it has every legal move to choose from is only tested.
 
 The proofs don't rule out a crash. Sums, indexes and the program's own assumptions are checked as it
 runs, and it stops if one is wrong.
