@@ -2,12 +2,6 @@
 
 ## Open questions about the spec
 
-SPEC.md is a short brief, so these were decided here. The owner may want them otherwise.
-
-- **Is it one threat a game, or one a round?** One a round. A threat that hasn't fired lapses when the dog shakes.
-- **When may it be posted?** On its maker's turn, before their move, and only against a neighbor who still has a turn to come. Without that last part, whoever moves last can cancel any threat with one of their own.
-- **Can a threat set off another?** Yes, since the brief speaks of chains. What a threat makes its maker do is judged like any move of theirs.
-- **What if a threat fires and there's nothing for it to do,** such as no washing to aim at? It still fires, does nothing, and is spent.
 - **Should a computer neighbor play to win the game?** It plays for the biggest lead in the round over the average of the other two, and ignores the totals. So does `hint`. Bea's last move can therefore miss a win that was there to take. The alternative is to count the totals in the last round, which would make the neighbors gang up on the leader.
 
 ## Rules that must always hold
@@ -26,6 +20,10 @@ SPEC.md is a short brief, so these were decided here. The owner may want them ot
 - Each round deals everyone the same three or four garments, and starts the dog in a random lane. Washing left in a basket scores nothing.
 - The ball may be thrown to the lane that the dog is in. That still counts as a throw.
 - Moving a garment from one peg to another that's also behind the maker's counts as hiding.
+- Each neighbor has one threat a round. A threat that hasn't fired lapses when the dog shakes.
+- A threat is posted on its maker's turn, before their move, and only against a neighbor who still has a turn to come.
+- What a threat makes its maker do is judged like any move of theirs, so it can set off other threats.
+- A threat with nothing to act on still fires, does nothing, and is spent.
 - A penalty is aimed when it fires. The "best" garment is the one that would score most if dry, and the lane nearest to a wins a tie.
 - Threats fire in the order that they were set off. If one move sets off two, they go in turn order from whoever made it. A threat that has been set off fires even if an earlier one undoes the offense.
 - A forced move costs its maker no turn.
