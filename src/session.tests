@@ -1,4 +1,6 @@
+import codec
 import random
+import sha256
 import ./commands { spell_move, spell_threat }
 import ./moves { legal_moves }
 import ./sketch { sketch }
@@ -199,4 +201,38 @@ test "in whole games, a threat is printed once, before the move that fires it, a
 
 fn is_move(verb: Str) -> Bool {
   ["hang", "move", "unpeg", "throw", "pass"].any(stem => verb.starts_with(stem))
+}
+
+// Asks for a hint, and does all that it says.
+fn Session.follow_hint(edit self, edit out: List<Text>) {
+  advice = @respond("hint")
+  out.extend(advice)
+  for line in advice[0].trim_prefix("Hint: ").split_text(", and then ") {
+    out.append(@respond(line))
+  }
+}
+
+fn hinted_until_last_turn(seed: u64, edit out: List<Text>) -> Session {
+  var session = Session.start(seed, edit out)
+  for _ in 1..round_count * turns_each {
+    if session.round.is_over() { out.append(session.respond("")) }
+    session.follow_hint(edit out)
+  }
+
+  session
+}
+
+// The digests are of what the game printed when nobody played to win at all.
+test "playing to win changes nothing that's printed before Cal's last turn" {
+  set_time_limit(120s)
+  (seed, digest) = each(
+    (225, "dac6249373ec907dfbb1b88e443b32ad58d3f309289743ea6552146e76fad568"),
+    (401, "a2c56fdf90e1ecff8333e22bd4db440bd35bba9cbf9847d5c16f61e2ce08fc9e"),
+  )
+
+  var out = List<Text>()
+  _ = hinted_until_last_turn(u64(seed), edit out)
+  prompt = out.find_last_where(line => line.starts_with("> Your turn 3")) else panic("no prompt")
+  until_cal = out[prompt..].find_where(line => line.starts_with("Cal ")) else panic("Cal is next")
+  expect codec.hex(sha256.sha256(out[..prompt + until_cal].join("\n"))) == digest
 }
