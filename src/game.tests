@@ -39,3 +39,8 @@ test "scores add up over the rounds, and a tie is shared" {
   expect Neighbor.all.map(owner => game.score(owner)) == [6, 6, 1]
   expect game.leaders() == [:you, :bea]
 }
+
+// A game whose last round is being played. The totals are yours, Bea's and Cal's.
+pub fn in_last_round(totals: [Int; 3]) -> Game {
+  Game { ..Game(0), rounds_played: round_count - 1, totals }
+}

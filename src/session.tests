@@ -2,10 +2,12 @@ import codec
 import random
 import sha256
 import ./commands { spell_move, spell_threat }
+import ./game { in_last_round }
 import ./moves { legal_moves }
-import ./sketch { sketch }
+import ./sketch { lane, peg, sketch }
 import ./spectator { announced_deed, follow }
 import ./threats { Condition, Penalty }
+import ./yard { Yard }
 
 fn started(seed: u64) -> Session {
   var ignored = List<Text>()
@@ -235,4 +237,61 @@ test "playing to win changes nothing that's printed before Cal's last turn" {
   prompt = out.find_last_where(line => line.starts_with("> Your turn 3")) else panic("no prompt")
   until_cal = out[prompt..].find_where(line => line.starts_with("Cal ")) else panic("Cal is next")
   expect codec.hex(sha256.sha256(out[..prompt + until_cal].join("\n"))) == digest
+}
+
+fn all_hung(dog: Char, washing: [Str]) -> Yard {
+  Yard { ..sketch(dog, washing), baskets: [[0; 3]; 3] }
+}
+
+// The last round with this many turns left. Everyone has passed so far, and posted these threats.
+fn ending(totals: [Int; 3], yard: Yard, turns: Size, posted: [(Neighbor, Threat)] = []) -> Session {
+  var round = Round(yard, :cal)
+  while round.turns_left > turns {
+    for (maker, threat) in posted {
+      if maker == round.mover and round.pledge(maker) is :unposted { round.post(threat) }
+    }
+
+    _ = round.play(:pass)
+  }
+
+  Session { game: in_last_round(totals), round }
+}
+
+fn Session.after_neighbors(take self) -> Session {
+  var ignored = List<Text>()
+  @let_neighbors_play(edit ignored)
+  self
+}
+
+fn Session.totals(self) -> List<Int> { Neighbor.all.map(who => @game.score(who)) }
+
+test "Bea's last move takes a win or a share of one, though another would lead the round by more" {
+  bea = each(23, 20)
+  end = ending([20, bea, 10], all_hung('c', ["a1 you shirt", "e1 cal sheet"]), 1).after_neighbors()
+  expect end.round.yard.dog <= lane('b') and end.totals() == [20, bea, 19]
+}
+
+test "Bea plays for the round if she can't win, or can't lose" {
+  bea = each(19, 40)
+  end = ending([20, bea, 10], all_hung('c', ["a1 you shirt", "e1 cal sheet"]), 1).after_neighbors()
+  expect end.round.yard.dog >= lane('d') and end.totals() == [26, bea, 10]
+}
+
+test "Bea judges her last move once the threats that it sets off have fired" {
+  yard = all_hung('c', ["a1 you shirt", "d2 bea sock", "e1 cal sheet"])
+  threat = Threat { target: :bea, condition: :throws, penalty: :throw }
+  end = ending([20, 25, 10], yard, 1, [(:cal, threat)]).after_neighbors()
+  expect ["a2", "e2"].any(name => end.round.yard.is_owned_by(peg(name), :bea))
+  expect end.totals() == [26, 27, 19]
+}
+
+test "Bea wins from where she lost with seed 225" {
+  var yard = sketch('b', [
+    "a2 cal shirt", "a3 bea sock", "b1 bea shirt", "b2 you sock", "b3 cal sheet",
+    "d1 you shirt", "d2 you sheet", "e1 bea sheet", "e2 cal sock",
+  ])
+
+  yard.baskets = [[0, 0, 1]; 3]
+  threat = Threat { target: :bea, condition: :uncovers, penalty: :throw }
+  expect ending([19, 20, 19], yard, 1, [(:you, threat)]).after_neighbors().totals() == [27, 30, 28]
 }
