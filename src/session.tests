@@ -4,6 +4,7 @@ import sha256
 import ./commands { spell_move, spell_threat }
 import ./game { in_last_round }
 import ./moves { legal_moves }
+import ./referee { close_ending, next_rounds, standing }
 import ./sketch { lane, peg, sketch }
 import ./spectator { announced_deed, follow }
 import ./threats { Condition, Penalty }
@@ -294,4 +295,11 @@ test "Bea wins from where she lost with seed 225" {
   yard.baskets = [[0, 0, 1]; 3]
   threat = Threat { target: :bea, condition: :uncovers, penalty: :throw }
   expect ending([19, 20, 19], yard, 1, [(:you, threat)]).after_neighbors().totals() == [27, 30, 28]
+}
+
+test "no last move would give Bea a better result, or the same with a bigger lead" (seed: u64) {
+  (game, round) = close_ending(seed, 1)
+  end = Session { game, round }.after_neighbors()
+  expect standing(game, end.round, :bea)
+    == next_rounds(round).map(other => standing(game, other, :bea)).max()
 }
