@@ -2,7 +2,7 @@
 
 ## Open questions about the spec
 
-- **Should a computer neighbor play to win the game?** It plays for the biggest lead in the round over the average of the other two, and ignores the totals. So does `hint`. Bea's last move can therefore miss a win that was there to take. The alternative is to count the totals in the last round, which would make the neighbors gang up on the leader.
+None.
 
 ## Rules that must always hold
 
@@ -13,6 +13,7 @@
 5. Only dry laundry on the line scores, and it scores for its owner.
 6. Nobody else handles my washing, and none of it is lost or doubled.
 7. A mistyped or illegal command costs me nothing, and the computer neighbors play by the same rules as I do.
+8. Bea's last move never passes up a win, or a share of one.
 
 ## Other rules that a player would notice
 
@@ -27,6 +28,7 @@
 - A penalty is aimed when it fires. The "best" garment is the one that would score most if dry, and the lane nearest to a wins a tie.
 - Threats fire in the order that they were set off. If one move sets off two, they go in turn order from whoever made it. A threat that has been set off fires even if an earlier one undoes the offense.
 - A forced move costs its maker no turn.
+- A computer neighbor's lead in the round is over the average of the other two.
 - A computer neighbor saves its threat for a choice that it expects to change. At its last chance, it posts any threat that it expects to gain by. What it reckons someone will do is a guess: it leaves out threats that haven't been posted, and looks less far ahead for the others than they do for themselves.
 - A tie for the highest total is a shared win.
 - After a shake, the game waits for an empty line or `next`.

@@ -1,4 +1,6 @@
 // How a computer neighbor takes its turn. It only proposes: the round checks what it does.
+import ./endgame { last_move }
+import ./game { Game }
 import ./lookahead { Forecast, forecast, forecast_after }
 import ./moves { Move, is_legal }
 import ./round { Round }
@@ -17,8 +19,8 @@ pub type Motive =
 pub data Posting { threat: Threat, motive: Motive }
 pub data Plan { posting: Posting?, move: Move }
 
-// Tries every threat that the mover could post, and looks ahead to see what each would change.
-pub fn plan_turn(round: Round) -> Plan {
+// Plays for the lead in the round, until the game's last turn.
+pub fn plan_turn(game: Game, round: Round) -> Plan {
   require not round.is_over()
 
   // The round will accept this plan, so a computer neighbor or a hint never breaks a rule.
@@ -28,6 +30,15 @@ pub fn plan_turn(round: Round) -> Plan {
   // A threat that should sway nobody is only posted when there won't be another chance.
   claim if result.posting is some(posting) and posting.motive is :pays_off { round.turns_left <= 4 }
 
+  if game.is_in_last_round() and round.turns_left == 1 {
+    Plan { posting: none, move: last_move(game, round) }
+  } else {
+    plan_for_lead(round)
+  }
+}
+
+// Tries every threat that the mover could post, and looks ahead to see what each would change.
+fn plan_for_lead(round: Round) -> Plan {
   maker = round.mover
   quiet = forecast(round)
   var best = Plan { posting: none, move: quiet.moves[0] }

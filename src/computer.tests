@@ -1,4 +1,3 @@
-import ./game { Game }
 import ./sketch { sketch }
 
 // Bea, Cal and you each have one more turn. Nobody has anything left to hang.
@@ -10,14 +9,14 @@ fn bea_then_you(dog: Char, washing: [Str]) -> Round {
 
 test "a neighbor posts a threat that stops you soaking their sheets" {
   round = bea_then_you('a', ["a1 you sheet", "d1 bea sheet", "e1 bea sheet"])
-  plan = plan_turn(round)
+  plan = plan_turn(Game(0), round)
   posting = plan.posting else panic("no threat was posted")
   expect posting.threat.target == :you
   expect posting.motive is :sways(:throw(_), reply) and reply is not :throw(_)
 }
 
 test "a neighbor with nothing at stake posts no threat" {
-  expect plan_turn(bea_then_you('a', [])) == Plan { posting: none, move: :pass }
+  expect plan_turn(Game(0), bea_then_you('a', [])) == Plan { posting: none, move: :pass }
 }
 
 test "at its last chance, a neighbor posts a threat just if one would gain, and picks the best" {
@@ -36,7 +35,7 @@ test "at its last chance, a neighbor posts a threat just if one would gain, and 
         }
       }
 
-      plan = plan_turn(round)
+      plan = plan_turn(Game(0), round)
       var planned = copy round
       if plan.posting is some(posting) { planned.post(posting.threat) }
       expect (plan.posting is not none) == (leads.max() != leads[0])
@@ -53,7 +52,7 @@ test "computer neighbors play legally, and a target that they expect to sway wou
   var round = Game(u64(each(0..8))).next_round() else panic("a game has a round")
   var postings = 0
   while not round.is_over() {
-    plan = plan_turn(round)
+    plan = plan_turn(Game(0), round)
     unthreatened = forecast_after(round, plan.move)
     if plan.posting is some(posting) {
       round.post(posting.threat)

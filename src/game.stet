@@ -43,6 +43,8 @@ pub fn Game.new(seed: u64) -> Game {
 // The start of the next round, or none once the game is over.
 pub fn Game.next_round(self) -> Round? { @openings.get(@rounds_played) }
 
+pub fn Game.is_in_last_round(self) -> Bool { @rounds_played == round_count - 1 }
+
 pub fn Game.shake(edit self, finished: Round) {
   require finished.is_over()
   claim @rounds_played == old @rounds_played + 1

@@ -18,6 +18,9 @@ pub data Forecast {
 // How far this neighbor ends up ahead of the average of the other two, in eighths of a point.
 pub fn Forecast.lead(self, who: Neighbor) -> Int { lead(@prospects, who) }
 
+// The same lead, as the round stands.
+pub fn lead_in(round: Round, who: Neighbor) -> Int { lead(prospects(round), who) }
+
 fn lead(prospects: [Int; 3], who: Neighbor) -> Int { 3 * prospects[Int(who)] - prospects.sum() }
 
 // Predicts the mover's best move, and what follows from it.
@@ -29,7 +32,7 @@ pub fn forecast(round: Round, turns: Int = horizon) -> Forecast {
   if turns == 0 or round.is_over() { return Forecast { moves: [], prospects: prospects(round) } }
 
   var moves = legal_moves(round.yard, round.mover)
-    .map(move => (move, lead(prospects(after(round, move)), round.mover)))
+    .map(move => (move, lead_in(after(round, move), round.mover)))
   moves.sort_by_int(((_, first_sight)) => -first_sight)
   moves.first_items(if turns == 1 { 1 } else { shortlist_size })
       .map(((move, _)) => forecast_after(round, move, turns))
@@ -46,7 +49,7 @@ pub fn forecast_after(round: Round, move: Move, turns: Int = horizon) -> Forecas
   line
 }
 
-fn after(take round: Round, move: Move) -> Round {
+pub fn after(take round: Round, move: Move) -> Round {
   _ = round.play(move) catch _ { panic("only legal moves are tried") }
   round
 }

@@ -162,7 +162,7 @@ fn Session.preview(self, move: Move) -> List<Text> {
 
 // What a computer neighbor would do in the player's place.
 fn Session.hint(self) -> List<Text> {
-  plan = plan_turn(@round)
+  plan = plan_turn(@game, @round)
   move = commands.spell_move(plan.move)
   posting = plan.posting else return ["Hint: {move}"]
   ["Hint: {commands.spell_threat(posting.threat)}, and then {move}", tell_motive(:you, posting)]
@@ -248,7 +248,7 @@ fn Session.let_neighbors_play(edit self, edit out: List<Text>) {
     invariant @round.turns_left - @round.turns_until(:you)
       == old @round.turns_left - (old @round).turns_until(:you)
 
-    plan = plan_turn(@round)
+    plan = plan_turn(@game, @round)
     if plan.posting is some(posting) {
       @post(posting.threat, edit out) catch _ { panic("a neighbor only plans a legal threat") }
       out.push(tell_motive(@round.mover, posting))

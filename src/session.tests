@@ -81,7 +81,7 @@ test "a hint gives the threat that a neighbor would post, and the reason" {
   var yard = sketch('a', ["a1 cal sheet", "d1 you sheet", "e1 you sheet"])
   yard.baskets = [[0; 3]; 3]
   var session = Session { game: Game(0), round: Round(yard, :you, turns: 3) }
-  plan = plan_turn(session.round)
+  plan = plan_turn(session.game, session.round)
   posting = plan.posting else panic("Cal would soak the sheets unless he's threatened")
   reply = session.respond("hint")
   expect reply[0] == "Hint: {spell_threat(posting.threat)}, and then {spell_move(plan.move)}"
