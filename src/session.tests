@@ -303,3 +303,28 @@ test "no last move would give Bea a better result, or the same with a bigger lea
   expect standing(game, end.round, :bea)
     == next_rounds(round).map(other => standing(game, other, :bea)).max()
 }
+
+test "the last hint finds the only choice that wins outright" {
+  yard = all_hung('d', ["b1 you shirt", "b2 bea shirt", "c3 you sheet", "d3 cal sheet"])
+  var session = ending([24, 24, 18], yard, 2), out = List<Text>()
+  session.follow_hint(edit out)
+  expect out[0] == "Hint: threat bea splashes unpeg, and then move c3 b3"
+  expect out.last() == "You win, with the driest washing in the yard!"
+}
+
+test "the last hint gets at least a share of the win from where it lost with seed 401" {
+  var yard = sketch('a', [
+    "a1 you sock", "a2 bea sock", "a3 cal sock", "c1 cal sheet", "c2 you sheet",
+    "c3 cal sock", "d1 bea sheet", "d2 you shirt", "e1 cal shirt", "e2 bea shirt",
+  ])
+
+  yard.baskets = [[0, 0, 1], [0, 0, 1], [0, 0, 0]]
+  var out = List<Text>()
+  var session = ending([25, 20, 16], yard, 2, [
+    (:bea, Threat { target: :you, condition: :throws, penalty: :throw }),
+    (:cal, Threat { target: :bea, condition: :splashes, penalty: :throw }),
+  ])
+
+  session.follow_hint(edit out)
+  expect session.is_finished and session.game.leaders().has(:you)
+}
