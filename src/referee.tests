@@ -46,7 +46,7 @@ fn postings(round: Round) -> List<Round> {
   rounds
 }
 
-fn played(take round: Round, move: Move) -> Round {
+pub fn played(take round: Round, move: Move) -> Round {
   _ = round.play(move) catch _ { panic("only legal moves are tried") }
   round
 }

@@ -2,9 +2,10 @@ import codec
 import random
 import sha256
 import ./commands { spell_move, spell_threat }
+import ./computer { Posting }
 import ./game { in_last_round }
 import ./moves { legal_moves }
-import ./referee { close_ending, next_rounds, standing }
+import ./referee { close_ending, next_rounds, played, standing }
 import ./sketch { lane, peg, sketch }
 import ./spectator { announced_deed, follow }
 import ./threats { Condition, Penalty }
@@ -327,4 +328,36 @@ test "the last hint gets at least a share of the win from where it lost with see
 
   session.follow_hint(edit out)
   expect session.is_finished and session.game.leaders().has(:you)
+}
+
+fn beas_reply(game: Game, round: Round) -> Move { plan_turn(game, round).move }
+
+test "no choice would do better against Bea's reply than my last hint" (seed: u64) {
+  set_time_limit(120s)
+  (game, round) = close_ending(seed, 2)
+  var session = Session { game, round }, out = List<Text>()
+  session.follow_hint(edit out)
+  others = next_rounds(round).map(next => played(next, beas_reply(game, next)))
+  expect standing(game, session.round, :you) == others.map(end => standing(game, end, :you)).max()
+}
+
+test "my last hint says just what Bea would do without its threat, and will do now" (seed: u64) {
+  set_time_limit(120s)
+  (game, round) = close_ending(seed, 2)
+  var session = Session { game, round }
+  advice = session.respond("hint")
+  (first, some(second)) = advice[0].trim_prefix("Hint: ").cut_text(", and then ") else return
+  (:post(threat), :play(move)) =
+    (commands.parse(first), commands.parse(second)) else panic("a hint is a threat and then a move")
+
+  // Asking again once the threat is posted gives the same move.
+  _ = session.respond(first)
+  expect session.respond("hint")[0] == "Hint: {second}"
+
+  beas_turn = played(session.round, move)
+  told = session.respond(second).first_where(line => line.starts_with("Bea ")) else panic("no move")
+  did = announced_deed(beas_turn, told)?.move else panic("Bea's line tells of a move")
+  would = beas_reply(game, played(round, move))
+  motive = if would == did { computer.Motive.pays_off } else { :sways(would, did) }
+  expect advice[1] == tell_motive(:you, Posting { threat, motive })
 }
