@@ -14,6 +14,7 @@ None.
 6. Nobody else handles my washing, and none of it is lost or doubled.
 7. A mistyped or illegal command costs me nothing, and the computer neighbors play by the same rules as I do.
 8. Bea's last move never passes up a win, or a share of one.
+9. My last hint never passes up a win, or a share of one, that I could have had against her reply.
 
 ## Other rules that a player would notice
 
@@ -29,7 +30,7 @@ None.
 - Threats fire in the order that they were set off. If one move sets off two, they go in turn order from whoever made it. A threat that has been set off fires even if an earlier one undoes the offense.
 - A forced move costs its maker no turn.
 - A computer neighbor's lead in the round is over the average of the other two.
-- A computer neighbor saves its threat for a choice that it expects to change. At its last chance, it posts any threat that it expects to gain by. What it reckons someone will do is a guess: it leaves out threats that haven't been posted, and looks less far ahead for the others than they do for themselves.
+- A computer neighbor saves its threat for a choice that it expects to change. At its last chance, it posts any threat that it expects to gain by. What it reckons someone will do is a guess: it leaves out threats that haven't been posted, and looks less far ahead for the others than they do for themselves. My last hint of the game is the exception, and says just what Bea will do.
 - A tie for the highest total is a shared win.
 - After a shake, the game waits for an empty line or `next`.
 - Commands ignore case, and the words at, if, on, then and to.

@@ -1,10 +1,10 @@
 // How a computer neighbor takes its turn. It only proposes: the round checks what it does.
-import ./endgame { last_move }
+import ./endgame { Choice, best_choice, foreseen_reply }
 import ./game { Game }
-import ./lookahead { Forecast, forecast, forecast_after }
+import ./lookahead { Forecast, after_posting, forecast, forecast_after, possible_threats }
 import ./moves { Move, is_legal }
 import ./round { Round }
-import ./threats { Condition, Penalty, Threat }
+import ./threats { Threat }
 import ./yard { Neighbor }
 
 // What a threat has to gain, for each later turn in which it could have been posted instead. It's
@@ -19,7 +19,7 @@ pub type Motive =
 pub data Posting { threat: Threat, motive: Motive }
 pub data Plan { posting: Posting?, move: Move }
 
-// Plays for the lead in the round, until the game's last turn.
+// Plays for the lead in the round, until the game's last two turns.
 pub fn plan_turn(game: Game, round: Round) -> Plan {
   require not round.is_over()
 
@@ -30,11 +30,19 @@ pub fn plan_turn(game: Game, round: Round) -> Plan {
   // A threat that should sway nobody is only posted when there won't be another chance.
   claim if result.posting is some(posting) and posting.motive is :pays_off { round.turns_left <= 4 }
 
-  if game.is_in_last_round() and round.turns_left == 1 {
-    Plan { posting: none, move: last_move(game, round) }
+  if game.is_in_last_round() and round.turns_left <= 2 {
+    plan_to_win(game, round)
   } else {
     plan_for_lead(round)
   }
+}
+
+fn plan_to_win(game: Game, round: Round) -> Plan {
+  choice = best_choice(game, round)
+  threat = choice.threat else return Plan { posting: none, move: choice.move }
+  from = foreseen_reply(game, round, Choice { threat: none, move: choice.move })
+  to = foreseen_reply(game, round, choice)
+  Plan { posting: Posting { threat, motive: motive_of(from, to) }, move: choice.move }
 }
 
 // Tries every threat that the mover could post, and looks ahead to see what each would change.
@@ -47,9 +55,7 @@ fn plan_for_lead(round: Round) -> Plan {
   later_turns = max(round.turns_left - 2, 0) / 3
   var lead_to_beat = quiet.lead(maker) + later_turns * price_per_turn
   for threat in possible_threats(round) {
-    var threatened = round
-    threatened.post(threat) catch _ { panic("only legal threats are tried") }
-    line = forecast(threatened)
+    line = forecast(after_posting(round, threat))
     if line.lead(maker) <= lead_to_beat { continue }
 
     // Until the last chance, the threat is saved for a choice that it can change.
@@ -62,27 +68,13 @@ fn plan_for_lead(round: Round) -> Plan {
   best
 }
 
-fn possible_threats(round: Round) -> List<Threat> {
-  claim every threat in result { round.post_refusal(threat.target) is none }
-
-  var threats = List<Threat>()
-  for target in Neighbor.all {
-    if round.post_refusal(target) is not none { continue }
-    for condition in Condition.all {
-      for penalty in Penalty.all { threats.push(Threat { target, condition, penalty }) }
-    }
-  }
-
-  threats
-}
-
 // Compares the target's reply under the threat with their reply to the same move without it.
 fn motive_for(round: Round, threat: Threat, threatened: Forecast) -> Motive {
   unthreatened = forecast_after(round, threatened.moves[0])
   reply = round.turns_until(threat.target)
-  if threatened.moves[reply] != unthreatened.moves[reply] {
-    :sways(unthreatened.moves[reply], threatened.moves[reply])
-  } else {
-    :pays_off
-  }
+  motive_of(unthreatened.moves[reply], threatened.moves[reply])
+}
+
+fn motive_of(from: Move, to: Move) -> Motive {
+  if from != to { :sways(from, to) } else { :pays_off }
 }

@@ -1,4 +1,5 @@
 import ./sketch { sketch }
+import ./threats { Condition, Penalty }
 
 // Bea, Cal and you each have one more turn. Nobody has anything left to hang.
 fn bea_then_you(dog: Char, washing: [Str]) -> Round {

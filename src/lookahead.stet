@@ -2,6 +2,7 @@
 // plays them on copies of the real round, so it sees just the threats that everyone can see.
 import ./moves { Move, is_legal, legal_moves }
 import ./round { Round }
+import ./threats { Condition, Penalty, Threat }
 import ./yard { Neighbor, Peg, all_pegs, points }
 
 // The mover's own move, and one reply from each of the others.
@@ -31,13 +32,19 @@ pub fn forecast(round: Round, turns: Int = horizon) -> Forecast {
 
   if turns == 0 or round.is_over() { return Forecast { moves: [], prospects: prospects(round) } }
 
+  ranked_moves(round)
+      .first_items(if turns == 1 { 1 } else { shortlist_size })
+      .map(move => forecast_after(round, move, turns))
+      .min_by(line => -line.lead(round.mover))
+    else panic("passing is always legal")
+}
+
+// All of the mover's legal moves, starting with those that look best at first sight.
+pub fn ranked_moves(round: Round) -> List<Move> {
   var moves = legal_moves(round.yard, round.mover)
     .map(move => (move, lead_in(after(round, move), round.mover)))
   moves.sort_by_int(((_, first_sight)) => -first_sight)
-  moves.first_items(if turns == 1 { 1 } else { shortlist_size })
-      .map(((move, _)) => forecast_after(round, move, turns))
-      .min_by(line => -line.lead(round.mover))
-    else panic("passing is always legal")
+  moves.map(((move, _)) => move)
 }
 
 // Predicts what follows if the mover makes this legal move.
@@ -47,6 +54,11 @@ pub fn forecast_after(round: Round, move: Move, turns: Int = horizon) -> Forecas
   var line = forecast(after(round, move), turns - 1)
   line.moves.insert(0, move)
   line
+}
+
+pub fn after_posting(take round: Round, threat: Threat) -> Round {
+  round.post(threat) catch _ { panic("only legal threats are tried") }
+  round
 }
 
 pub fn after(take round: Round, move: Move) -> Round {
@@ -72,4 +84,18 @@ fn quarters(round: Round, peg: Peg) -> Int {
   }
 
   if round.is_over() or round.yard.is_sheltered(peg) { 4 } else { 2 }
+}
+
+pub fn possible_threats(round: Round) -> List<Threat> {
+  claim every threat in result { round.post_refusal(threat.target) is none }
+
+  var threats = List<Threat>()
+  for target in Neighbor.all {
+    if round.post_refusal(target) is not none { continue }
+    for condition in Condition.all {
+      for penalty in Penalty.all { threats.push(Threat { target, condition, penalty }) }
+    }
+  }
+
+  threats
 }
