@@ -5,7 +5,7 @@ import ./commands { spell_move, spell_threat }
 import ./computer { Posting }
 import ./game { in_last_round }
 import ./moves { legal_moves }
-import ./referee { close_ending, next_rounds, played, standing }
+import ./referee { close_ending, next_rounds, played, result_of, standing }
 import ./sketch { lane, peg, sketch }
 import ./spectator { announced_deed, follow }
 import ./threats { Condition, Penalty }
@@ -360,4 +360,14 @@ test "my last hint says just what Bea would do without its threat, and will do n
   would = beas_reply(game, played(round, move))
   motive = if would == did { computer.Motive.pays_off } else { :sways(would, did) }
   expect advice[1] == tell_motive(:you, Posting { threat, motive })
+}
+
+test "with seed 101, Cal wins outright whatever Bea and I post and play" {
+  set_time_limit(120s)
+  var out = List<Text>()
+  session = hinted_until_last_turn(101, edit out)
+  expect session.round.turns_left == 2
+  for end in next_rounds(session.round).flat_map(next_rounds) {
+    expect result_of(session.game, end, :cal) == 2
+  }
 }
