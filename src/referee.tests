@@ -71,3 +71,17 @@ pub fn standing(game: Game, finished: Round, who: Neighbor) -> (Int, Int) {
   lead = 2 * yard.dry_points(who) - yard.dry_points(who.next) - yard.dry_points(who.next.next)
   (result_of(game, finished, who), lead)
 }
+
+// The worst result that the rest of the round could bring this neighbor, whatever is done in it.
+pub fn sure_result(game: Game, round: Round, who: Neighbor) -> Int {
+  if round.is_over() { return result_of(game, round, who) }
+  var worst = 2
+  for posted in postings(round) {
+    for move in legal_moves(round.yard, round.mover) {
+      worst = min(worst, sure_result(game, played(posted, move), who))
+      if worst == 0 { return 0 }
+    }
+  }
+
+  worst
+}

@@ -5,7 +5,7 @@ import ./commands { spell_move, spell_threat }
 import ./computer { Posting }
 import ./game { in_last_round }
 import ./moves { legal_moves }
-import ./referee { close_ending, next_rounds, played, result_of, standing }
+import ./referee { close_ending, next_rounds, played, result_of, standing, sure_result }
 import ./sketch { lane, peg, sketch }
 import ./spectator { announced_deed, follow }
 import ./threats { Condition, Penalty }
@@ -370,4 +370,11 @@ test "with seed 101, Cal wins outright whatever Bea and I post and play" {
   for end in next_rounds(session.round).flat_map(next_rounds) {
     expect result_of(session.game, end, :cal) == 2
   }
+}
+
+test "no choice would make Cal sure of a better result than his last one does" (seed: u64) {
+  set_time_limit(120s)
+  (game, round) = close_ending(seed, 3)
+  sure = sure_result(game, Session { game, round }.after_neighbors().round, :cal)
+  expect sure == 2 or next_rounds(round).all(other => sure_result(game, other, :cal) <= sure)
 }
