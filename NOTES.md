@@ -15,6 +15,7 @@ None.
 7. A mistyped or illegal command costs me nothing, and the computer neighbors play by the same rules as I do.
 8. Bea's last move never passes up a win, or a share of one.
 9. My last hint never passes up a win, or a share of one, that I could have had against her reply.
+10. Cal never ends with a worse result than he could have made sure of on his last turn.
 
 ## Other rules that a player would notice
 
@@ -31,6 +32,8 @@ None.
 - A forced move costs its maker no turn.
 - A computer neighbor's lead in the round is over the average of the other two.
 - A computer neighbor saves its threat for a choice that it expects to change. At its last chance, it posts any threat that it expects to gain by. What it reckons someone will do is a guess: it leaves out threats that haven't been posted, and looks less far ahead for the others than they do for themselves. My last hint of the game is the exception, and says just what Bea will do.
+- On his last turn of the game, Cal picks among the choices that make sure of the most. He goes by the ending that he foresees, in which I post no new threat, and I and then Bea move to win.
+- Of equally good choices, a neighbor or a hint takes one that posts no threat.
 - A tie for the highest total is a shared win.
 - After a shake, the game waits for an empty line or `next`.
 - Commands ignore case, and the words at, if, on, then and to.

@@ -53,6 +53,12 @@ your sock, and she has to send the dog to your sheet. A forced move can set off 
 check with `try`. Bea and Cal try each threat against everyone's next move before they post one, and
 tell you what they think it will change.
 
+Bea, Cal and `hint` play for the lead in the round and ignore the totals, until the game's last three
+turns, which are Cal's, yours and Bea's. There they play to win: an outright win is best, then a
+shared one, and the lead in the round only decides between choices with the same result. Bea makes
+the best last move that there is, and your last hint is the best choice against her real reply. Cal
+never gambles away a result that he can make sure of, and beyond that he guesses what you'll do.
+
 ## What's proved, and what's tested
 
 Proved, for every yard, move and line that's typed:

@@ -19,7 +19,7 @@ pub type Motive =
 pub data Posting { threat: Threat, motive: Motive }
 pub data Plan { posting: Posting?, move: Move }
 
-// Plays for the lead in the round, until the game's last two turns.
+// Plays for the lead in the round, until the game's last three turns.
 pub fn plan_turn(game: Game, round: Round) -> Plan {
   require not round.is_over()
 
@@ -30,7 +30,7 @@ pub fn plan_turn(game: Game, round: Round) -> Plan {
   // A threat that should sway nobody is only posted when there won't be another chance.
   claim if result.posting is some(posting) and posting.motive is :pays_off { round.turns_left <= 4 }
 
-  if game.is_in_last_round() and round.turns_left <= 2 {
+  if game.is_in_last_round() and round.turns_left <= 3 {
     plan_to_win(game, round)
   } else {
     plan_for_lead(round)
@@ -40,8 +40,8 @@ pub fn plan_turn(game: Game, round: Round) -> Plan {
 fn plan_to_win(game: Game, round: Round) -> Plan {
   choice = best_choice(game, round)
   threat = choice.threat else return Plan { posting: none, move: choice.move }
-  from = foreseen_reply(game, round, Choice { threat: none, move: choice.move })
-  to = foreseen_reply(game, round, choice)
+  from = foreseen_reply(game, round, Choice { threat: none, move: choice.move }, threat.target)
+  to = foreseen_reply(game, round, choice, threat.target)
   Plan { posting: Posting { threat, motive: motive_of(from, to) }, move: choice.move }
 }
 

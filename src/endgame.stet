@@ -1,6 +1,6 @@
 // The game's last turns, where a neighbor plays to win. They're few enough to search to the shake.
 import ./game { Game }
-import ./lookahead { after, after_posting, lead_in, possible_threats, ranked_moves }
+import ./lookahead { after, after_posting, lead_in, possible_threats, ranked_moves, shortlist_size }
 import ./moves { Move, is_legal, legal_moves }
 import ./round { Round }
 import ./threats { Threat }
@@ -32,17 +32,21 @@ fn merit(game: Game, finished: Round, who: Neighbor) -> (Int, Int) {
 }
 
 pub fn best_choice(game: Game, round: Round) -> Choice {
-  require 1 <= round.turns_left <= 2
+  require 1 <= round.turns_left <= 3
 
-  if round.turns_left == 1 { return Choice { threat: none, move: last_move(game, round) } }
-  choices(round)
-      .max_by(choice => merit(game, finish(game, after_choice(round, choice)), round.mover))
-    else panic("passing is always legal")
+  match round.turns_left {
+    1 => Choice { threat: none, move: last_move(game, round) }
+    2 => second_last_choice(game, round)
+    else => third_last_choice(game, round)
+  }
 }
 
-// What the next neighbor will do after this choice.
-pub fn foreseen_reply(game: Game, round: Round, choice: Choice) -> Move {
-  last_move(game, after_choice(round, choice))
+// What this neighbor should do after the mover's choice. For the very next move, if it's the game's
+// last, that's certain.
+pub fn foreseen_reply(game: Game, round: Round, choice: Choice, who: Neighbor) -> Move {
+  var next = after_choice(round, choice)
+  if next.mover != who { next = after(next, likely_move(game, next)) }
+  if next.turns_left == 1 { last_move(game, next) } else { likely_move(game, next) }
 }
 
 // The game's very last move, which is the best of all that are legal.
@@ -54,6 +58,68 @@ fn last_move(game: Game, round: Round) -> Move {
 }
 
 fn finish(game: Game, round: Round) -> Round { after(round, last_move(game, round)) }
+
+// The best of all choices, against the last move that will really follow.
+fn second_last_choice(game: Game, round: Round) -> Choice {
+  choices(round)
+      .max_by(choice => merit(game, finish(game, after_choice(round, choice)), round.mover))
+    else panic("passing is always legal")
+}
+
+// A cheap guess at the second last move. It follows only a shortlist, and leaves out a new threat.
+fn likely_move(game: Game, round: Round) -> Move {
+  ranked_moves(round)
+      .first_items(shortlist_size)
+      .max_by(move => merit(game, finish(game, after(round, move)), round.mover))
+    else panic("passing is always legal")
+}
+
+// Of the choices that make sure of the best outcome, this is the one that should end best.
+fn third_last_choice(game: Game, round: Round) -> Choice {
+  ranked = choices(round).sorted_by(choice => {
+    next = after_choice(round, choice)
+    (rank, lead) = merit(game, finish(game, after(next, likely_move(game, next))), round.mover)
+    (-rank, -lead)
+  })
+
+  for goal in [Outcome.outright_win, :shared_win] {
+    if first_sure_choice(game, round, ranked, goal) is some(choice) { return choice }
+  }
+
+  ranked[0]
+}
+
+// Finds a choice that gets the mover this outcome or better, whatever is then posted and played.
+fn first_sure_choice(game: Game, round: Round, candidates: [Choice], goal: Outcome) -> Choice? {
+  // What spoils one choice tends to spoil many, so trying those first saves most of the search.
+  var spoilers = List<Choice>()
+  for choice in candidates {
+    next = after_choice(round, choice)
+    if spoilers.any(reply => is_allowed(next, reply) and spoils(game, next, reply, goal)) {
+      continue
+    }
+
+    spoiler = choices(next).first_where(reply => spoils(game, next, reply, goal)) else return choice
+    spoilers.push(spoiler)
+  }
+
+  none
+}
+
+// Whether this second last choice lets some last move keep the third neighbor from their goal.
+fn spoils(game: Game, round: Round, choice: Choice, goal: Outcome) -> Bool {
+  last = after_choice(round, choice)
+  legal_moves(last.yard, last.mover)
+    .any(move => outcome(game, after(last, move), last.mover.next).rank < goal.rank)
+}
+
+fn is_allowed(round: Round, choice: Choice) -> Bool {
+  if choice.threat is some(threat) and round.post_refusal(threat.target) is not none {
+    return false
+  }
+
+  is_legal(round.yard, round.mover, choice.move)
+}
 
 // All that the mover may do. Those with no threat come first, so a search which keeps the first of
 // equal choices posts no needless threat.

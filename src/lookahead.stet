@@ -9,7 +9,7 @@ import ./yard { Neighbor, Peg, all_pegs, points }
 const horizon = 3
 
 // How many of the moves that look best at first sight are followed further.
-const shortlist_size = 8
+pub const shortlist_size = 8
 
 pub data Forecast {
   moves: List<Move>,  // one for each turn, starting with the mover's
