@@ -1,3 +1,4 @@
+import ./referee { close_ending }
 import ./sketch { sketch }
 import ./threats { Condition, Penalty }
 
@@ -71,4 +72,15 @@ test "computer neighbors play legally, and a target that they expect to sway wou
   }
 
   expect postings >= 1
+}
+
+test "the totals only count on the last three turns of the last round" (seed: u64) {
+  set_time_limit(120s)
+  (game, early) = close_ending(seed, 4 + Int(seed % 3))
+  expect plan_turn(game, early) == plan_for_lead(early)
+
+  (_, late) = close_ending(seed, 1 + Int(seed % 3))
+  var second_round = Game(seed)
+  second_round.shake(Round(late.yard, :you, turns: 0))
+  expect plan_turn(second_round, late) == plan_for_lead(late)
 }

@@ -9,9 +9,15 @@ import ./yard { Neighbor, Yard }
 
 // The last round, played at random until this many turns are left, with totals that keep it close.
 pub fn close_ending(seed: u64, turns: Int) -> (Game, Round) {
+  close_ending_from(Round(dealt_yard(seed), :cal), seed, turns)
+}
+
+pub fn dealt_yard(seed: u64) -> Yard {
+  Game(seed).next_round()?.yard else panic("a game has a round")
+}
+
+pub fn close_ending_from(take round: Round, seed: u64, turns: Int) -> (Game, Round) {
   var rng = random.new(seed)
-  deal = Game(seed).next_round() else panic("a game has a round")
-  var round = Round(deal.yard, :cal)
   while round.turns_left > turns {
     if rng.below(5) == 0 {
       round = rng.choice(postings(round)) else panic("nobody has to post")
