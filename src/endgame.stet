@@ -124,8 +124,17 @@ fn is_allowed(round: Round, choice: Choice) -> Bool {
 // All that the mover may do. Those with no threat come first, so a search which keeps the first of
 // equal choices posts no needless threat.
 fn choices(round: Round) -> List<Choice> {
+  claim every choice: Choice { result.has(choice) == is_allowed(round, choice) }
+
   var found = ranked_moves(round).map(move => Choice { threat: none, move })
-  for threat in possible_threats(round) {
+  threats = possible_threats(round)
+  for at, threat in threats {
+    invariant every choice: Choice {
+      found.has(choice)
+        == (is_legal(round.yard, round.mover, choice.move)
+          and if choice.threat is some(posted) { threats[..at].has(posted) })
+    }
+
     found.append(ranked_moves(after_posting(round, threat)).map(move => Choice { threat, move }))
   }
 

@@ -41,6 +41,8 @@ pub fn forecast(round: Round, turns: Int = horizon) -> Forecast {
 
 // All of the mover's legal moves, starting with those that look best at first sight.
 pub fn ranked_moves(round: Round) -> List<Move> {
+  claim every move: Move { result.has(move) == is_legal(round.yard, round.mover, move) }
+
   var moves = legal_moves(round.yard, round.mover)
     .map(move => (move, lead_in(after(round, move), round.mover)))
   moves.sort_by_int(((_, first_sight)) => -first_sight)
@@ -88,6 +90,9 @@ fn quarters(round: Round, peg: Peg) -> Int {
 
 pub fn possible_threats(round: Round) -> List<Threat> {
   claim every threat in result { round.post_refusal(threat.target) is none }
+  claim every threat: Threat {
+    if round.post_refusal(threat.target) is none { result.has(threat) }
+  }
 
   var threats = List<Threat>()
   for target in Neighbor.all {

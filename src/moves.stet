@@ -80,19 +80,67 @@ spec fn stock(yard: Yard, garment: Garment) -> Int {
 // Passing comes first, so that a search which keeps the first of equal moves does nothing needless.
 pub fn legal_moves(yard: Yard, actor: Neighbor) -> List<Move> {
   claim every move in result { is_legal(yard, actor, move) }
+  claim every move: Move {
+    if is_legal(yard, actor, move) { result.has(move) }
+  }
 
   var moves: List<Move> = [:pass]
-  for peg in all_pegs {
+  for at, peg in all_pegs {
+    invariant moves.has(:pass)
+    invariant every done in all_pegs[..at] {
+      every kind: Kind { moves.has(:hang(kind, done)) }
+    }
+
     for kind in Kind.all { moves.push(:hang(kind, peg)) }
   }
 
-  for from in all_pegs {
+  spec hangs = moves
+  for at, from in all_pegs {
+    invariant every move in hangs { moves.has(move) }
+    invariant every done in all_pegs[..at] {
+      if yard.is_owned_by(done, actor) {
+        moves.has(:unpeg(done)) and every to in all_pegs { moves.has(:shift(done, to)) }
+      }
+    }
+
     if not yard.is_owned_by(from, actor) { continue }
     for to in all_pegs { moves.push(:shift(from, to)) }
     moves.push(:unpeg(from))
   }
 
-  for lane in 0..lane_count { moves.push(:throw(lane)) }
+  spec others = moves
+  for lane in 0..lane_count {
+    invariant every move in others { moves.has(move) }
+    invariant every done: Lane {
+      if done < lane { moves.has(:throw(done)) }
+    }
+
+    moves.push(:throw(lane))
+  }
+
+  prove every peg: Peg { all_pegs.has(peg) }
+  prove moves.has(:pass)
+  prove every lane: Lane { moves.has(:throw(lane)) }
+  prove every peg: Peg {
+    every kind: Kind { moves.has(:hang(kind, peg)) }
+  }
+
+  prove every peg: Peg {
+    if yard.is_owned_by(peg, actor) { moves.has(:unpeg(peg)) }
+  }
+
+  prove every from: Peg {
+    every to: Peg {
+      if yard.is_owned_by(from, actor) { moves.has(:shift(from, to)) }
+    }
+  }
+
+  prove every move: Move {
+    if is_legal(yard, actor, move) { moves.has(move) }
+  } by {
+    cases move
+  }
+
   moves.retain(move => is_legal(yard, actor, move))
   moves
 }
