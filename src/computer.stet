@@ -30,6 +30,11 @@ pub fn plan_turn(game: Game, round: Round) -> Plan {
   // A threat that should sway nobody is only posted when there won't be another chance.
   claim if result.posting is some(posting) and posting.motive is :pays_off { round.turns_left <= 4 }
 
+  // On the game's last three turns, it's the choice that's proved to pass up no win.
+  claim if game.rounds_played == 2 and round.turns_left <= 3 {
+    Choice { threat: result.posting?.threat, move: result.move } == best_choice(game, round)
+  }
+
   if game.is_in_last_round() and round.turns_left <= 3 {
     plan_to_win(game, round)
   } else {

@@ -17,6 +17,11 @@ table Outcome  | rank: Int {
 }
 
 fn outcome(game: Game, finished: Round, who: Neighbor) -> Outcome {
+  // A winner is behind nobody, and an outright winner is level with nobody either.
+  claim (result.rank >= 1) == every other: Neighbor { margin(game, finished, who, other) >= 0 }
+  claim (result.rank == 2)
+    == every other: Neighbor { other == who or margin(game, finished, who, other) > 0 }
+
   own = final_total(game, finished, who)
   rival = max(final_total(game, finished, who.next), final_total(game, finished, who.next.next))
   if own > rival { :outright_win } else if own == rival { :shared_win } else { :no_win }
@@ -33,6 +38,12 @@ fn merit(game: Game, finished: Round, who: Neighbor) -> (Int, Int) {
 
 pub fn best_choice(game: Game, round: Round) -> Choice {
   require 1 <= round.turns_left <= 3
+
+  // It's allowed, and no other choice that's allowed would be better for the mover.
+  claim is_allowed(round, result)
+  claim every other: Choice {
+    if is_allowed(round, other) { is_as_good(game, round, result, other) }
+  }
 
   match round.turns_left {
     1 => Choice { threat: none, move: last_move(game, round) }
@@ -91,6 +102,12 @@ fn third_last_choice(game: Game, round: Round) -> Choice {
 
 // Finds a choice that gets the mover this outcome or better, whatever is then posted and played.
 fn first_sure_choice(game: Game, round: Round, candidates: [Choice], goal: Outcome) -> Choice? {
+  claim if result is some(found) {
+    candidates.has(found) and is_sure(game, after_choice(round, found), goal)
+  } else {
+    every choice in candidates { not is_sure(game, after_choice(round, choice), goal) }
+  }
+
   // What spoils one choice tends to spoil many, so trying those first saves most of the search.
   var spoilers = List<Choice>()
   for choice in candidates {
@@ -108,6 +125,8 @@ fn first_sure_choice(game: Game, round: Round, candidates: [Choice], goal: Outco
 
 // Whether this second last choice lets some last move keep the third neighbor from their goal.
 fn spoils(game: Game, round: Round, choice: Choice, goal: Outcome) -> Bool {
+  claim result == not is_safe(game, after_choice(round, choice), goal)
+
   last = after_choice(round, choice)
   legal_moves(last.yard, last.mover)
     .any(move => outcome(game, after(last, move), last.mover.next).rank < goal.rank)
@@ -146,4 +165,46 @@ fn after_choice(round: Round, choice: Choice) -> Round {
     if choice.threat is some(threat) { after_posting(round, threat) } else { round },
     choice.move,
   )
+}
+
+// How far one neighbor's final total is ahead of another's.
+spec fn margin(game: Game, finished: Round, who: Neighbor, other: Neighbor) -> Int {
+  game.score(who)
+    + finished.yard.dry_points(who)
+    - game.score(other)
+    - finished.yard.dry_points(other)
+}
+
+// The mover passes nothing up by making one choice and not the other.
+spec fn is_as_good(game: Game, round: Round, chosen: Choice, other: Choice) -> Bool {
+  ours = after_choice(round, chosen)
+  theirs = after_choice(round, other)
+  match round.turns_left {
+    1 => ends_as_well(game, ours, theirs, round.mover)
+    2 => ends_as_well(game, finish(game, ours), finish(game, theirs), round.mover)
+    else => every goal: Outcome {
+      if is_sure(game, theirs, goal) { is_sure(game, ours, goal) }
+    }
+  }
+}
+
+spec fn ends_as_well(game: Game, ours: Round, theirs: Round, who: Neighbor) -> Bool {
+  gain = outcome(game, ours, who).rank - outcome(game, theirs, who).rank
+  gain > 0 or gain == 0 and lead_in(ours, who) >= lead_in(theirs, who)
+}
+
+// Whatever is posted and played in these last two turns, the third neighbor does at least this
+// well.
+spec fn is_sure(game: Game, round: Round, goal: Outcome) -> Bool {
+  every reply: Choice {
+    if is_allowed(round, reply) { is_safe(game, after_choice(round, reply), goal) }
+  }
+}
+
+spec fn is_safe(game: Game, last: Round, goal: Outcome) -> Bool {
+  every move: Move {
+    if is_legal(last.yard, last.mover, move) {
+      outcome(game, after(last, move), last.mover.next).rank >= goal.rank
+    }
+  }
 }
