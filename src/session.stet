@@ -2,6 +2,7 @@
 import ./commands
 import ./computer { plan_turn }
 import ./game { Game, round_count }
+import ./lookahead { after_posting }
 import ./moves { Move, Refusal, is_legal }
 import ./narration { does, subject, tell_deed, tell_firing, tell_motive, tell_posting }
 import ./picture { basket, draw_stakes, draw_yard }
@@ -84,6 +85,12 @@ pub fn Session.respond(edit self, line: Str) -> List<Text> {
 fn Session.obey(edit self, command: commands.Command, edit out: List<Text>) {
   claim every maker: Neighbor {
     is_told(@round, maker, out) or is_old_news(old @round, @round, maker)
+  }
+
+  claim before Session.play(session, _, lines) {
+    every maker: Neighbor {
+      is_told(session.round, maker, lines) or is_old_news(old @round, session.round, maker)
+    }
   }
 
   claim if (old self).awaits_player() { @awaits_player() }
@@ -240,6 +247,20 @@ fn Session.let_neighbors_play(edit self, edit out: List<Text>) {
   claim posted(@round, :you) == posted(old @round, :you)
   claim before Session.play(session, _, _) { session.round.mover != :you }
   claim @round.turns_left == max(old @round.turns_left - (old @round).turns_until(:you), 0)
+
+  // A neighbor posts and plays just what it planned from the real totals and the real round.
+  claim before Session.play(session, move, _) {
+    any plan_turn(game, round) returned plan {
+      game == session.game
+        and move == plan.move
+        and session.round
+          == if plan.posting is some(posting) {
+            after_posting(round, posting.threat)
+          } else {
+            round
+          }
+    }
+  }
 
   while not @round.is_over() and @round.mover != :you {
     invariant tells_news(old @round, @round, old out, out)
