@@ -1,6 +1,8 @@
 // What a neighbor can do in one turn.
 import ./yard { Garment, Kind, Lane, Neighbor, Peg, Yard, all_pegs, lane_count }
 
+part proofs/every_move
+
 pub type Move = hang(Kind, Peg) | shift(from: Peg, to: Peg) | unpeg(Peg) | throw(Lane) | pass
 
 pub type Refusal = not_in_basket(Kind) | peg_taken(Peg) | not_yours(Peg)
@@ -86,10 +88,7 @@ pub fn legal_moves(yard: Yard, actor: Neighbor) -> List<Move> {
 
   var moves: List<Move> = [:pass]
   for at, peg in all_pegs {
-    invariant moves.has(:pass)
-    invariant every done in all_pegs[..at] {
-      every kind: Kind { moves.has(:hang(kind, done)) }
-    }
+    invariant moves.has(:pass) and has_hangs(moves, all_pegs[..at])
 
     for kind in Kind.all { moves.push(:hang(kind, peg)) }
   }
@@ -97,50 +96,22 @@ pub fn legal_moves(yard: Yard, actor: Neighbor) -> List<Move> {
   spec hangs = moves
   for at, from in all_pegs {
     invariant every move in hangs { moves.has(move) }
-    invariant every done in all_pegs[..at] {
-      if yard.is_owned_by(done, actor) {
-        moves.has(:unpeg(done)) and every to in all_pegs { moves.has(:shift(done, to)) }
-      }
-    }
+    invariant has_takings(moves, yard, actor, all_pegs[..at])
 
     if not yard.is_owned_by(from, actor) { continue }
-    for to in all_pegs { moves.push(:shift(from, to)) }
+    moves.append(all_pegs.map(to => Move.shift(from, to)))
     moves.push(:unpeg(from))
   }
 
   spec others = moves
   for lane in 0..lane_count {
     invariant every move in others { moves.has(move) }
-    invariant every done: Lane {
-      if done < lane { moves.has(:throw(done)) }
-    }
+    invariant every done in 0..lane { moves.has(:throw(done)) }
 
     moves.push(:throw(lane))
   }
 
-  prove every peg: Peg { all_pegs.has(peg) }
-  prove moves.has(:pass)
-  prove every lane: Lane { moves.has(:throw(lane)) }
-  prove every peg: Peg {
-    every kind: Kind { moves.has(:hang(kind, peg)) }
-  }
-
-  prove every peg: Peg {
-    if yard.is_owned_by(peg, actor) { moves.has(:unpeg(peg)) }
-  }
-
-  prove every from: Peg {
-    every to: Peg {
-      if yard.is_owned_by(from, actor) { moves.has(:shift(from, to)) }
-    }
-  }
-
-  prove every move: Move {
-    if is_legal(yard, actor, move) { moves.has(move) }
-  } by {
-    cases move
-  }
-
+  proof no_move_is_missed(moves, yard, actor)
   moves.retain(move => is_legal(yard, actor, move))
   moves
 }
