@@ -13,6 +13,14 @@ cmp first second
 test "$(grep -c 'SHAKES' first)" = 3
 tail -n 1 first | grep -q 'win'
 
+# Every reply comes within a second, even Cal's last, which searches to the end of the game. A full
+# basket gives the player the most moves. The limit is on processor time, for the whole game.
+for seed in 101 225 401; do
+  for round in 1 2 3; do printf 'pass\npass\npass\nhint\npass\nnext\n'; done |
+    (ulimit -t 1 && "$PROGRAM" --seed "$seed") > timed
+  tail -n 1 timed | grep -q 'win'
+done
+
 # A very long line is just a mistake.
 { head -c 20000000 /dev/zero | tr '\0' 'x'; printf '\nquit\n'; } | "$PROGRAM" > long
 grep -q "That isn't a command" long
