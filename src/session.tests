@@ -372,9 +372,19 @@ test "with seed 101, Cal wins outright whatever Bea and I post and play" {
   }
 }
 
-test "no choice would make Cal sure of a better result than his last one does" (seed: u64) {
-  set_time_limit(120s)
+fn expect_cal_makes_sure(seed: u64) {
   (game, round) = close_ending(seed, 3)
   sure = sure_result(game, Session { game, round }.after_neighbors().round, :cal)
   expect sure == 2 or next_rounds(round).all(other => sure_result(game, other, :cal) <= sure)
+}
+
+test "no choice would make Cal sure of a better result than his last one does" (seed: u64) {
+  set_time_limit(120s)
+  expect_cal_makes_sure(seed)
+}
+
+// Generated endings seldom have either of these.
+test "Cal allows for my unposted threat, and doesn't gamble a sure share of the win" {
+  set_time_limit(120s)
+  expect_cal_makes_sure(u64(each(91, 103)))
 }
