@@ -45,6 +45,9 @@ pub fn best_choice(game: Game, round: Round) -> Choice {
     if is_allowed(round, other) { is_as_good(game, round, result, other) }
   }
 
+  // The last move that the others count on is the one that's really made.
+  claim if round.turns_left == 1 { after_choice(round, result) == finish(game, round) }
+
   match round.turns_left {
     1 => Choice { threat: none, move: last_move(game, round) }
     2 => second_last_choice(game, round)
@@ -52,8 +55,8 @@ pub fn best_choice(game: Game, round: Round) -> Choice {
   }
 }
 
-// What this neighbor should do after the mover's choice. For the very next move, if it's the game's
-// last, that's certain.
+// The move that this neighbor is expected to make after the mover's choice. With two turns left
+// it's the move that they will really make, and with three it's a guess.
 pub fn foreseen_reply(game: Game, round: Round, choice: Choice, who: Neighbor) -> Move {
   var next = after_choice(round, choice)
   if next.mover != who { next = after(next, likely_move(game, next)) }
@@ -100,7 +103,7 @@ fn third_last_choice(game: Game, round: Round) -> Choice {
   ranked[0]
 }
 
-// Finds a choice that gets the mover this outcome or better, whatever is then posted and played.
+// Finds the first candidate that gets the mover this outcome or better, whatever follows it.
 fn first_sure_choice(game: Game, round: Round, candidates: [Choice], goal: Outcome) -> Choice? {
   claim if result is some(found) {
     candidates.has(found) and is_sure(game, after_choice(round, found), goal)

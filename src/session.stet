@@ -2,7 +2,7 @@
 import ./commands
 import ./computer { plan_turn }
 import ./game { Game, round_count }
-import ./lookahead { after_posting }
+import ./lookahead { after, after_posting }
 import ./moves { Move, Refusal, is_legal }
 import ./narration { does, subject, tell_deed, tell_firing, tell_motive, tell_posting }
 import ./picture { basket, draw_stakes, draw_yard }
@@ -216,6 +216,9 @@ fn Session.post(edit self, threat: Threat, edit out: List<Text>) {
 fn Session.play(edit self, move: Move, edit out: List<Text>) {
   claim Round.play.calls.size == 1
   claim before Round.play(round, played) { round == old @round and played == move }
+
+  // A real move does just what the computer's trial of it did.
+  claim if succeeds { @round == after(old @round, move) }
 
   deeds = @round.play(move)
   out.append(tell_chain(deeds, @round))
