@@ -87,12 +87,19 @@ Proved, for every yard, move and line that's typed:
   a neighbor, and the computer never moves or threatens for you. Which command a line stands for is
   only tested.
 - A computer neighbor only plans a legal move and a threat that it may post. They're also checked as
-  yours are, on every turn. That it has every legal move to choose from is only tested.
+  yours are, on every turn. It posts and plays just what it planned.
+- Bea's last move of the game has the best result for her of all her legal moves.
+- The choice behind your last hint has the best result for you against the reply that Bea then
+  makes, of all that you may post and play. That the hint prints that choice, and truly says what
+  she will do, is only tested.
+- If any choice on Cal's last turn makes sure of a win or a share, whatever you and Bea then post
+  and play, so does the one that he makes. What he foresees beyond that is only tested, and so is
+  the measure of the lead that decides between equal results.
 
 The proofs don't rule out a crash. Sums, indexes and the program's own assumptions are checked as it
 runs, and it stops if one is wrong.
 
-The deal, the drawing, the sentences, the exit codes and how well the computer chooses are only
-tested. One test replays whole games from what they print, and checks the threats, moves, firings,
-pictures, scores and prompts against its replay. The conditions, the penalties and the scores are
-also tested against separate models.
+The deal, the drawing, the sentences, the exit codes, the speed and how well the computer chooses
+before the last three turns are only tested. One test replays whole games from what they print, and
+checks the threats, moves, firings, pictures, scores and prompts against its replay. The conditions,
+the penalties, the scores and the last three turns are also tested against separate models.
