@@ -93,9 +93,7 @@ pub fn legal_moves(yard: Yard, actor: Neighbor) -> List<Move> {
     for kind in Kind.all { moves.push(:hang(kind, peg)) }
   }
 
-  spec hangs = moves
   for at, from in all_pegs {
-    invariant every move in hangs { moves.has(move) }
     invariant has_takings(moves, yard, actor, all_pegs[..at])
 
     if not yard.is_owned_by(from, actor) { continue }
@@ -103,9 +101,7 @@ pub fn legal_moves(yard: Yard, actor: Neighbor) -> List<Move> {
     moves.push(:unpeg(from))
   }
 
-  spec others = moves
   for lane in 0..lane_count {
-    invariant every move in others { moves.has(move) }
     invariant every done in 0..lane { moves.has(:throw(done)) }
 
     moves.push(:throw(lane))

@@ -21,8 +21,6 @@ proof fn no_move_is_missed(moves: [Move], yard: Yard, actor: Neighbor) {
   require every lane: Lane { moves.has(:throw(lane)) }
   claim every move: Move {
     if is_legal(yard, actor, move) { moves.has(move) }
-  } by {
-    cases move
   }
 
   prove every peg: Peg { all_pegs.has(peg) }
