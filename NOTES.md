@@ -16,6 +16,9 @@ None.
 8. Bea's last move never passes up a win, or a share of one.
 9. My last hint never passes up a win, or a share of one, that I could have had against her reply.
 10. Cal never ends with a worse result than he could have made sure of on his last turn.
+11. What `foresee` or `weigh` shows is just what happens if I then play that turn.
+12. Looking ahead changes nothing, however often I do it.
+13. A turn on one line is done whole, or not at all.
 
 ## Other rules that a player would notice
 
@@ -36,6 +39,12 @@ None.
 - Of equally good choices, a neighbor or a hint takes one that posts no threat.
 - A tie for the highest total is a shared win.
 - After a shake, the game waits for an empty line or `next`.
-- Commands ignore case, and the words at, if, on, then and to.
+- Commands ignore case, and the words at, if, on, then and to. A comma and the word "and" are only allowed between a threat and its move. A threat that's followed by either, but by no move, isn't posted.
+- A mistyped line gets one line of advice, even between rounds or if its other half would be refused. So does a look ahead with no move, or `weigh` with a threat. If both halves of a turn would be refused, I'm told about the threat.
+- `weigh` is refused if I've posted my threat, or else if nobody is left to threaten, or else if the move is illegal. `foresee` still works in the first two cases.
+- Between rounds, a turn or a look ahead only says "This round is over." No look ahead goes past the shake.
+- `weigh` ranks by my lead in dry points over the average of the other two. On my last turn of the game, an outright win and then a shared one come before that. Among equals, `none` is first, then Bea is before Cal, and then conditions and penalties go in the help's order.
+- In `weigh`, a threat with nothing to act on counts as firing. A row doesn't show the neighbors' own threats, so a threat that only changes those is left out as the same as `none`.
+- `weigh` answers within three seconds, and all else within one. Every line fits 80 columns.
 - Quitting, or the end of input, leaves the game unfinished and exits with 0. A bad option or unreadable input exits with 2.
 - If its output can't be written, the game stops at once and exits with 101, or quietly with 141 if the reader has closed the pipe.
