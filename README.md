@@ -31,7 +31,8 @@ line. Everyone has four turns a round, and the best total after three rounds win
 | `throw d` | throw the ball, which sends the dog to that lane |
 | `pass` | do nothing this turn |
 | `threat bea uncovers throw` | post your threat, and then still make your move |
-| `try throw d` | see what a move would set off, without making it |
+| `threat bea uncovers throw, and then throw d` | do both, or neither if one is refused. The comma and "and then" are optional |
+| `try throw d` | see what a move, or a threat and a move, would set off |
 | `hint`, `yard`, `help`, `quit` | get advice, see the yard again, read the rules, or leave |
 
 A threat names a neighbor who has a turn to come, a condition and a penalty.

@@ -1,12 +1,13 @@
 // Reads a line that the player typed.
 import ./moves { Move }
+import ./round { Choice }
 import ./threats { Condition, Penalty, Threat }
 import ./yard { Kind, Lane, Line, Neighbor, Peg }
 
 pub type Command =
-  | play(Move)
+  | play(Choice)
   | post(Threat)
-  | preview(Move)
+  | preview(Choice)
   | hint
   | show_yard
   | help
@@ -21,6 +22,7 @@ pub table Mistake | advice: Str {
   throw           | "Name a lane from a to e, as in: throw d"
   preview         | "Name a move to try, as in: try throw d"
   threat          | "Write: threat bea|cal uncovers|splashes|hides|throws throw|unpeg"
+  turn            | "Name a move after the threat, as in: threat bea hides throw, and then pass"
 }
 
 // These only make a command read better, as in "threat if bea throws then throw".
@@ -28,18 +30,39 @@ const filler: List<Text> = ["at", "if", "on", "then", "to"]
 
 pub fn parse(line: Str) -> Command {
   lowered = line.lower_ascii()
-  words = lowered.words().filter(word => not filler.has(word))
+  words = words_of(lowered)
   match words {
     [] if line.is_blank() => :proceed
     ["next"] => :proceed
-    ["try", ..] => :preview(parse_move(words[1..]) catch :unknown { fail Mistake.preview })
+    ["try", ..] => :preview(parse_turn(words[1..]) catch :unknown { fail Mistake.preview })
     ["hint"] => :hint
     ["yard"] => :show_yard
     ["help"] | ["?"] => :help
     ["quit"] => :quit
-    ["threat", ..] => :post(parse_threat(words[1..]) else fail Mistake.threat)
-    else => :play(parse_move(words))
+    ["threat", ..] if parse_threat(words[1..]) is some(threat) => :post(threat)
+    ["threat", ..] => :play(parse_turn(words) catch :unknown { fail Mistake.turn })
+    else => :play(parse_turn(words))
   }
+}
+
+fn words_of(text: Str) -> List<Str> { text.words().filter(word => not filler.has(word)) }
+
+// A move, or a threat and a move. Between those there may be a comma, and then the word "and".
+fn parse_turn(words: [Str]) -> Choice {
+  if words is not ["threat", ..] { return Choice { threat: none, move: parse_move(words) } }
+
+  // The comma may touch the word on either side of it.
+  text = words[1..].join(" ")
+  (before, after) = text.cut(',')
+  spaced = if after is some(rest) { "{before} , {rest}" } else { before }
+  parts = words_of(spaced)
+  threat = parse_threat(parts.first_items(3)) else fail Mistake.threat
+  var start = 3
+  for joiner in [",", "and"] {
+    if parts.get(start) == joiner { start += 1 }
+  }
+
+  Choice { threat, move: parse_move(parts[start..]) }
 }
 
 fn parse_move(words: [Str]) -> Move {
@@ -92,4 +115,9 @@ pub fn spell_move(move: Move) -> Text {
 
 pub fn spell_threat(threat: Threat) -> Text {
   "threat {threat.target.name} {threat.condition.name} {threat.penalty.name}"
+}
+
+pub fn spell_turn(choice: Choice) -> Text {
+  threat = choice.threat else return spell_move(choice.move)
+  "{spell_threat(threat)}, and then {spell_move(choice.move)}"
 }

@@ -1,7 +1,31 @@
+fn alone(move: Move) -> Choice { Choice { threat: none, move } }
+
 test "every move and threat can be typed" (move: Move, threat: Threat) {
-  expect parse(spell_move(move)) == :play(move)
-  expect parse("try {spell_move(move)}") == :preview(move)
+  expect parse(spell_move(move)) == :play(alone(move))
+  expect parse("try {spell_move(move)}") == :preview(alone(move))
   expect parse(spell_threat(threat)) == :post(threat)
+}
+
+test "every turn can be typed as the hint writes it" (choice: Choice) {
+  expect parse(spell_turn(choice)) == :play(choice)
+  expect parse("try {spell_turn(choice)}") == :preview(choice)
+}
+
+test "in a turn, the comma and the words after it are each optional" {
+  joiner = each(", and then ", " and then ", ", ", " ", ", then ", " AND ", ",", " , ", ",then ")
+  threat = Threat { target: :bea, condition: :throws, penalty: :throw }
+  expect parse("threat bea throws throw{joiner}throw c")
+    == :play(Choice { threat, move: :throw(2) })
+}
+
+test "a mistake in either half of a turn is explained" {
+  expect parse(
+    each("threat bea hides, and then pass", "threat bea, hides unpeg pass", "try threat bea pass")
+  ) fails Mistake.threat
+  expect parse("threat bea hides unpeg, and then hang sheet z9") fails Mistake.hang
+  ending = each(",", ", and then", " and", " bark", ",, pass", ", threat cal hides throw")
+  expect parse("threat bea hides unpeg{ending}") fails Mistake.turn
+  expect parse(each("and pass", "pass,", "pass, and then pass")) fails Mistake.unknown
 }
 
 test "each word that isn't a move stands for its own command" {
@@ -19,8 +43,8 @@ test "each word that isn't a move stands for its own command" {
 }
 
 test "case, spacing and small words don't matter" {
-  expect parse("  Hang SHEET\ton e3 ") == :play(:hang(:sheet, Peg { lane: 4, line: 2 }))
-  expect parse(each("throw to a", "throw at a")) == :play(:throw(0))
+  expect parse("  Hang SHEET\ton e3 ") == :play(alone(:hang(:sheet, Peg { lane: 4, line: 2 })))
+  expect parse(each("throw to a", "throw at a")) == :play(alone(:throw(0)))
   expect parse("threat if Bea uncovers then throw")
     == :post(Threat { target: :bea, condition: :uncovers, penalty: :throw })
   expect parse(" ") == :proceed

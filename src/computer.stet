@@ -1,9 +1,9 @@
 // How a computer neighbor takes its turn. It only proposes: the round checks what it does.
-import ./endgame { Choice, best_choice, foreseen_reply }
+import ./endgame { best_choice, foreseen_reply }
 import ./game { Game }
 import ./lookahead { Forecast, after_posting, forecast, forecast_after, possible_threats }
 import ./moves { Move, is_legal }
-import ./round { Round }
+import ./round { Choice, Round }
 import ./threats { Threat }
 import ./yard { Neighbor }
 

@@ -2,12 +2,8 @@
 import ./game { Game }
 import ./lookahead { after, after_posting, lead_in, possible_threats, ranked_moves, shortlist_size }
 import ./moves { Move, is_legal, legal_moves }
-import ./round { Round }
-import ./threats { Threat }
+import ./round { Choice, Round }
 import ./yard { Neighbor }
-
-// All that a neighbor does in one turn.
-pub data Choice { threat: Threat?, move: Move }
 
 // How the game ends for one neighbor. A higher rank is better.
 table Outcome  | rank: Int {

@@ -1,6 +1,7 @@
 import ./referee {
   close_ending, close_ending_from, dealt_yard, next_rounds, played, standing, sure_result,
 }
+import ./threats { Threat }
 
 // Cal's last turn, when you have no washing and have posted your threat. That leaves you so few
 // choices that he has nothing to guess.

@@ -19,5 +19,6 @@ Once a round, before your move, you may threaten someone who has a turn to come:
   you must... throw     throw the ball at their best garment with no shelter
               unpeg     take down your garment that alone shelters one of theirs
 It fires by itself, once, even if it hurts you, and can set off other threats.
+A whole turn can go on one line: threat bea hides unpeg, and then hang sheet a1
 
-These cost no turn: try MOVE (see what it would set off), hint, yard, help, quit
+These cost no turn: try TURN (see what it would set off), hint, yard, help, quit

@@ -10,6 +10,9 @@ pub const turns_each = 4
 // What has become of a neighbor's one threat.
 pub type Pledge = unposted | armed(Threat) | fired(Threat)
 
+// All that a neighbor does in one turn.
+pub data Choice { threat: Threat?, move: Move }
+
 pub type PostRefusal = already_posted | against_self | too_late(Neighbor)
 
 pub type Round {

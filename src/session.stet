@@ -6,7 +6,7 @@ import ./lookahead { after, after_posting }
 import ./moves { Move, Refusal, is_legal }
 import ./narration { does, subject, tell_deed, tell_firing, tell_motive, tell_posting }
 import ./picture { basket, draw_stakes, draw_yard }
-import ./round { PostRefusal, Round, keeps_threats, turns_each }
+import ./round { Choice, PostRefusal, Round, keeps_threats, turns_each }
 import ./threats { Deed, Threat }
 import ./yard { Neighbor }
 
@@ -15,6 +15,9 @@ const help: Str = embed "help.txt"
 pub type Session { game: Game, round: Round, pub readonly is_finished: Bool = false }
   // A round is only replaced once it's over, so starting again can't take a threat back.
   claim every method { (old @round).is_over() or keeps_threats(old @round, @round) }
+
+// All that follows from a turn of the player's, up to the next prompt or the end of the game.
+type Sequel { session: Session, lines: List<Text> }
 
 pub fn Session.start(seed: u64, edit out: List<Text>) -> Session {
   claim every maker: Neighbor { is_told(result.round, maker, out) }
@@ -100,7 +103,7 @@ fn Session.obey(edit self, command: commands.Command, edit out: List<Text>) {
   // A move or a threat is refused just when the rules refuse it, and then nothing changes.
   claim fails
     == (not (old @round).is_over() and match command {
-      :play(move) | :preview(move) => not is_legal(old @round.yard, old @round.mover, move)
+      :play(choice) | :preview(choice) => is_refused(old @round, choice)
       :post(threat) => (old @round).post_refusal(threat.target) is not none
       else => false
     })
@@ -110,16 +113,19 @@ fn Session.obey(edit self, command: commands.Command, edit out: List<Text>) {
   // Looking is free.
   claim if command is :preview(_) | :hint | :show_yard | :help { self == old self }
 
-  // The only move that's made for the player is the one that was typed, and it takes one turn.
+  // The only move that's made for the player is the one that was typed, under any threat that was
+  // typed with it, and it takes one turn.
   claim before Session.play(session, move, _) {
-    session.round.mover != :you or session == old self and command == :play(move)
+    session.round.mover != :you
+      or command is :play(choice) and move == choice.move and session == (old self).armed(choice)
   }
 
   claim if succeeds
       and (old self).awaits_player()
       and not (old @round).is_over()
-      and command is :play(move) {
-    Session.play(move: move) returned _ and @round.turns_left == max(old @round.turns_left - 3, 0)
+      and command is :play(choice) {
+    Session.play(move: choice.move) returned _
+      and @round.turns_left == max(old @round.turns_left - 3, 0)
   }
 
   // The threat that's armed is the one that was typed, and posting it costs no turn.
@@ -132,16 +138,18 @@ fn Session.obey(edit self, command: commands.Command, edit out: List<Text>) {
   // Nothing else posts a threat in the player's name.
   claim if command is not :post(_) and posted(@round, :you) is not none {
     posted(@round, :you) == posted(old @round, :you)
+      or command is :play(choice) and posted(@round, :you) == choice.threat
   }
 
   match command {
     :play(_) | :post(_) | :preview(_) | :hint if @round.is_over() => out.push("This round is over.")
-    :play(move) => {
-      @play(move, edit out)
-      @let_neighbors_play(edit out)
+    :play(choice) => {
+      sequel = @after_turn(choice)
+      self = sequel.session
+      out.extend(sequel.lines)
     }
     :post(threat) => @post(threat, edit out)
-    :preview(move) => out.append(@preview(move))
+    :preview(choice) => out.append(@preview(choice))
     :hint => out.append(@hint())
     :proceed => if @round.is_over() {
       @round = @game.next_round() else panic("the last shake finishes the session")
@@ -156,11 +164,25 @@ fn Session.obey(edit self, command: commands.Command, edit out: List<Text>) {
   }
 }
 
-// What this move would set off. It only uses what's public, so the player could work it out.
-fn Session.preview(self, move: Move) -> List<Text> {
+// Plays the turn on a copy, so a threat isn't left posted if its move is refused.
+fn Session.after_turn(self, choice: Choice) -> Sequel {
+  var session = copy self, lines = List<Text>()
+  if choice.threat is some(threat) { session.post(threat, edit lines) }
+  session.play(choice.move, edit lines)
+  session.let_neighbors_play(edit lines)
+  Sequel { session, lines }
+}
+
+// What this turn would set off. It only uses what's public, so the player could work it out.
+fn Session.preview(self, choice: Choice) -> List<Text> {
   var trial = copy @round
-  deeds = trial.play(move)
   var lines: List<Text> = ["If you did that:"]
+  if choice.threat is some(threat) {
+    trial.post(threat)
+    lines.push(tell_posting(trial.mover, threat))
+  }
+
+  deeds = trial.play(choice.move)
   lines.append(tell_chain(deeds, trial))
   dry = Neighbor.all.map(who => "{subject(who)} {trial.yard.dry_points(who)}")
   lines.push("Dry points would be: {dry.join(", ")}. Nothing has really happened yet.")
@@ -170,9 +192,9 @@ fn Session.preview(self, move: Move) -> List<Text> {
 // What a computer neighbor would do in the player's place.
 fn Session.hint(self) -> List<Text> {
   plan = plan_turn(@game, @round)
-  move = commands.spell_move(plan.move)
-  posting = plan.posting else return ["Hint: {move}"]
-  ["Hint: {commands.spell_threat(posting.threat)}, and then {move}", tell_motive(:you, posting)]
+  turn = commands.spell_turn(Choice { threat: plan.posting?.threat, move: plan.move })
+  posting = plan.posting else return ["Hint: {turn}"]
+  ["Hint: {turn}", tell_motive(:you, posting)]
 }
 
 fn Session.prompt(self, edit out: List<Text>) {
@@ -326,6 +348,17 @@ fn verdict(leaders: [Neighbor]) -> Text {
 }
 
 spec fn Session.awaits_player(self) -> Bool { @round.is_over() or @round.mover == :you }
+
+// The session as it is when this choice's move is made.
+spec fn Session.armed(self, choice: Choice) -> Session {
+  threat = choice.threat else return self
+  Session { ..self, round: after_posting(@round, threat) }
+}
+
+spec fn is_refused(round: Round, choice: Choice) -> Bool {
+  choice.threat is some(threat) and round.post_refusal(threat.target) is not none
+    or not is_legal(round.yard, round.mover, choice.move)
+}
 
 spec fn ends_round(before: Session, after: Session) -> Bool {
   not before.round.is_over() and after.round.is_over()

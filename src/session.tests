@@ -1,9 +1,10 @@
 import codec
 import random
 import sha256
-import ./commands { spell_move, spell_threat }
+import ./commands { spell_move, spell_threat, spell_turn }
 import ./computer { Posting }
 import ./game { in_last_round }
+import ./lookahead
 import ./moves { legal_moves }
 import ./referee { close_ending, next_rounds, played, result_of, standing, sure_result }
 import ./sketch { lane, peg, sketch }
@@ -49,8 +50,16 @@ test "looking at the yard or the help, or an empty line, costs no turn" {
 test "after the shake, the game waits for the player" {
   var session = started(3)
   for _ in 0..turns_each { _ = session.respond("pass") }
-  expect session.respond(each("throw a", "threat bea throws throw", "try pass", "hint"))
-    == ["This round is over.", "> Press Enter for the next round."]
+  line = each(
+    "throw a",
+    "threat bea throws throw",
+    "try pass",
+    "hint",
+    "threat bea throws throw, and then pass",
+    "try threat bea throws throw, and then pass",
+  )
+
+  expect session.respond(line) == ["This round is over.", "> Press Enter for the next round."]
   expect session.respond("").has("=== Round 2 of 3 ===")
 }
 
@@ -347,7 +356,7 @@ test "my last hint says just what Bea would do without its threat, and will do n
   var session = Session { game, round }
   advice = session.respond("hint")
   (first, some(second)) = advice[0].trim_prefix("Hint: ").cut_text(", and then ") else return
-  (:post(threat), :play(move)) =
+  (:post(threat), :play(Choice { threat: none, move })) =
     (commands.parse(first), commands.parse(second)) else panic("a hint is a threat and then a move")
 
   // Asking again once the threat is posted gives the same move.
@@ -387,4 +396,92 @@ test "no choice would make Cal sure of a better result than his last one does" (
 test "Cal allows for my unposted threat, and doesn't gamble a sure share of the win" {
   set_time_limit(120s)
   expect_cal_makes_sure(u64(each(91, 103)))
+}
+
+// The game with seed 7, once these lines have been typed.
+fn seven(typed: [Str] = []) -> Session {
+  var session = started(7)
+  for line in typed { _ = session.respond(line) }
+  session
+}
+
+const until_fourth_turn: List<Str> = ["hang sheet a1", "hang shirt c1", "hang sock a3"]
+
+const until_second_round: List<Str> =
+  until_fourth_turn + ["hang sock e2", "", "hang sheet b1", "hang shirt c2"]
+
+// The reply as it's printed, without the prompt. The command has to change nothing.
+fn Session.look(self, line: Str) -> List<Text> {
+  var session = copy self, prompt = List<Text>()
+  @prompt(edit prompt)
+  reply = session.respond(line)
+  expect session == self and reply.ends_with(prompt)
+  as_printed(reply[..reply.size - 1])
+}
+
+fn as_printed(reply: [Text]) -> List<Text> { reply.join("\n").split('\n').map(line => copy line) }
+
+// Any turn of the player's in a game of random moves and threats, with a move that's legal there.
+fn random_turn(seed: u64) -> (Session, Move) {
+  var rng = random.new(seed), session = started(seed)
+  var turns_to_go = rng.below(round_count * turns_each)
+  loop {
+    if session.round.is_over() { _ = session.respond("") }
+    threat = rng.choice(lookahead.possible_threats(session.round))
+    if rng.below(6) == 0 and threat is some(posted) { _ = session.respond(spell_threat(posted)) }
+    move = rng.choice(legal_moves(session.round.yard, :you)) else panic("passing is always legal")
+    if turns_to_go == 0 { return (session, move) }
+    _ = session.respond(spell_move(move))
+    turns_to_go -= 1
+  }
+}
+
+test "a turn on one line does what its two commands would, or nothing" (
+  seed: u64,
+  threat: Threat,
+  any_move: Move,
+) {
+  set_time_limit(120s)
+  (start, legal_move) = random_turn(seed)
+  for move in [legal_move, any_move] {
+    var whole = copy start, halves = copy start
+    reply = whole.respond(spell_turn(Choice { threat, move }))
+    first = halves.respond(spell_threat(threat))
+    threatened = copy halves
+    second = halves.respond(spell_move(move))
+    if threatened == start {
+      expect reply == first and whole == start
+    } else if halves == threatened {
+      expect reply == [second[0]] + whole.respond("") and whole == start
+    } else {
+      expect reply == [first[0]] + second and whole == halves
+    }
+  }
+}
+
+test "a turn with a mistyped or refused half says why, and neither half is done" {
+  (line, reason) = each(
+    ("threat bea hides unpeg, and then move a1 b1", "Nothing of yours hangs on a1."),
+    ("threat you hides unpeg, and then move a1 b1", "You can only threaten bea or cal."),
+    ("threat bea hides unpeg, and then hang sheet z9", commands.Mistake.hang.advice),
+  )
+
+  expect seven().look("{each("", "try ")}{line}") == [reason]
+}
+
+test "once I've posted my threat, a turn with another is refused whole" {
+  expect seven(["threat bea hides unpeg"]).look("threat cal hides throw, and then hang sheet a1")
+    == ["You've already posted your threat for this round."]
+}
+
+test "trying a whole turn posts my threat first, and it can fire" {
+  expect seven(until_second_round).look("try threat cal splashes throw, and then move b1 e1") == [
+    "If you did that:",
+    "You threaten Cal:",
+    "  \"If you splash my washing, I throw the ball at your washing.\"",
+    "You move a sheet from b1 to e1.",
+    "!! Cal's threat fires! Cal throws the ball to lane e, and the dog chases it.",
+    "!! Your threat fires! You throw the ball to lane b, and the dog chases it.",
+    "Dry points would be: You 13, Bea 2, Cal 6. Nothing has really happened yet.",
+  ]
 }
