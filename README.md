@@ -33,6 +33,7 @@ line. Everyone has four turns a round, and the best total after three rounds win
 | `threat bea uncovers throw` | post your threat, and then still make your move |
 | `threat bea uncovers throw, and then throw d` | do both, or neither if one is refused. The comma and "and then" are optional |
 | `try throw d` | see what a move, or a threat and a move, would set off |
+| `foresee throw d` | see all that such a turn would print, with Bea's and Cal's real replies. Each line is marked with a bar |
 | `hint`, `yard`, `help`, `quit` | get advice, see the yard again, read the rules, or leave |
 
 A threat names a neighbor who has a turn to come, a condition and a penalty.

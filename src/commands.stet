@@ -8,6 +8,7 @@ pub type Command =
   | play(Choice)
   | post(Threat)
   | preview(Choice)
+  | foresee(Choice)
   | hint
   | show_yard
   | help
@@ -21,6 +22,7 @@ pub table Mistake | advice: Str {
   unpeg           | "Name a peg from a1 to e3, as in: unpeg b2"
   throw           | "Name a lane from a to e, as in: throw d"
   preview         | "Name a move to try, as in: try throw d"
+  foresee         | "Name a move to foresee, as in: foresee threat bea hides throw, and then pass"
   threat          | "Write: threat bea|cal uncovers|splashes|hides|throws throw|unpeg"
   turn            | "Name a move after the threat, as in: threat bea hides throw, and then pass"
 }
@@ -35,6 +37,7 @@ pub fn parse(line: Str) -> Command {
     [] if line.is_blank() => :proceed
     ["next"] => :proceed
     ["try", ..] => :preview(parse_turn(words[1..]) catch :unknown { fail Mistake.preview })
+    ["foresee", ..] => :foresee(parse_turn(words[1..]) catch :unknown { fail Mistake.foresee })
     ["hint"] => :hint
     ["yard"] => :show_yard
     ["help"] | ["?"] => :help

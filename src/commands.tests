@@ -9,6 +9,7 @@ test "every move and threat can be typed" (move: Move, threat: Threat) {
 test "every turn can be typed as the hint writes it" (choice: Choice) {
   expect parse(spell_turn(choice)) == :play(choice)
   expect parse("try {spell_turn(choice)}") == :preview(choice)
+  expect parse("foresee {spell_turn(choice)}") == :foresee(choice)
 }
 
 test "in a turn, the comma and the words after it are each optional" {
@@ -59,9 +60,14 @@ test "a mistake is explained for the command that was meant" {
   expect parse(each("throw f", "throw a1", "throw `")) fails Mistake.throw
   expect parse(each("threat", "threat dog throws throw", "threat bea throws")) fails Mistake.threat
   expect parse(each("try", "try threat bea throws throw")) fails Mistake.preview
+  expect parse(each("foresee", "foresee threat bea hides unpeg")) fails Mistake.foresee
   expect parse(each("bark", "pass a1", "to")) fails Mistake.unknown
 }
 
 test "no line crashes the parser" (line: Text) {
   _ = parse(line) catch _ {}
+}
+
+test "all advice is one line of 80 columns at the most" {
+  expect Mistake.all.all(mistake => mistake.advice.size <= 80 and not mistake.advice.has('\n'))
 }

@@ -21,4 +21,6 @@ Once a round, before your move, you may threaten someone who has a turn to come:
 It fires by itself, once, even if it hurts you, and can set off other threats.
 A whole turn can go on one line: threat bea hides unpeg, and then hang sheet a1
 
-These cost no turn: try TURN (see what it would set off), hint, yard, help, quit
+These cost no turn, and nor do hint, yard, help and quit:
+  try TURN        see what a move, or a threat and a move, would set off
+  foresee TURN    see all that would follow it, with Bea's and Cal's real turns

@@ -121,6 +121,19 @@ pub fn tell_firing(threat: Threat, deed: Deed) -> Text {
   "{fires}! {tell_deed(deed)}{ouch}"
 }
 
+// Marks each line that a turn would print, so that it can't be taken for the real thing.
+pub fn tell_foreseen(printed: [Text]) -> List<Text> {
+  var lines: List<Text> = ["If you did that:"]
+  for text in printed {
+    for line in text.split('\n') {
+      lines.push(if line.is_empty() { "|" } else { "| {line}" })
+    }
+  }
+
+  lines.push("Nothing has really happened yet.")
+  lines
+}
+
 pub fn tell_refusal(refusal: Refusal) -> Text {
   match refusal {
     :not_in_basket(kind) => "There's no {kind.name} in your basket."

@@ -122,6 +122,22 @@ test "a motive names the target, and the moves that it's between" {
     == "  Cal reckons that won't stop you, but will pay off anyway."
 }
 
+test "each foreseen line is marked, even a blank one or the second of a pair" {
+  expect tell_foreseen(["one\n  two", "", "three"])
+    == ["If you did that:", "| one", "|   two", "|", "| three", "Nothing has really happened yet."]
+}
+
+test "what's said of any threat or deed still fits 80 columns once it's marked" (
+  maker: Neighbor,
+  threat: Threat,
+  yard: Yard,
+) {
+  move = threat.forced_move(maker, yard)
+  forced = Deed { actor: maker, move, before: yard, after: after_move(yard, maker, move) }
+  said = [tell_posting(maker, threat), tell_threat(maker, threat), tell_firing(threat, forced)]
+  expect tell_foreseen(said).all(line => line.size <= 80)
+}
+
 test tell_post_refusal {
   :already_posted => "You've already posted your threat for this round."
   :against_self   => "You can only threaten bea or cal."

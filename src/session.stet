@@ -4,7 +4,9 @@ import ./computer { plan_turn }
 import ./game { Game, round_count }
 import ./lookahead { after, after_posting }
 import ./moves { Move, Refusal, is_legal }
-import ./narration { does, subject, tell_deed, tell_firing, tell_motive, tell_posting }
+import ./narration {
+  does, subject, tell_deed, tell_firing, tell_foreseen, tell_motive, tell_posting,
+}
 import ./picture { basket, draw_stakes, draw_yard }
 import ./round { Choice, PostRefusal, Round, keeps_threats, turns_each }
 import ./threats { Deed, Threat }
@@ -103,7 +105,7 @@ fn Session.obey(edit self, command: commands.Command, edit out: List<Text>) {
   // A move or a threat is refused just when the rules refuse it, and then nothing changes.
   claim fails
     == (not (old @round).is_over() and match command {
-      :play(choice) | :preview(choice) => is_refused(old @round, choice)
+      :play(choice) | :preview(choice) | :foresee(choice) => is_refused(old @round, choice)
       :post(threat) => (old @round).post_refusal(threat.target) is not none
       else => false
     })
@@ -111,13 +113,15 @@ fn Session.obey(edit self, command: commands.Command, edit out: List<Text>) {
   claim if fails { self == old self }
 
   // Looking is free.
-  claim if command is :preview(_) | :hint | :show_yard | :help { self == old self }
+  claim if command is :preview(_) | :foresee(_) | :hint | :show_yard | :help { self == old self }
 
-  // The only move that's made for the player is the one that was typed, under any threat that was
-  // typed with it, and it takes one turn.
+  // The only move that's made or foreseen for the player is the one that was typed, under any
+  // threat that was typed with it. Making it takes one turn.
   claim before Session.play(session, move, _) {
     session.round.mover != :you
-      or command is :play(choice) and move == choice.move and session == (old self).armed(choice)
+      or command is :play(choice) | :foresee(choice)
+        and move == choice.move
+        and session == (old self).armed(choice)
   }
 
   claim if succeeds
@@ -142,7 +146,8 @@ fn Session.obey(edit self, command: commands.Command, edit out: List<Text>) {
   }
 
   match command {
-    :play(_) | :post(_) | :preview(_) | :hint if @round.is_over() => out.push("This round is over.")
+    :play(_) | :post(_) | :preview(_) | :foresee(_) | :hint if @round.is_over() =>
+      out.push("This round is over.")
     :play(choice) => {
       sequel = @after_turn(choice)
       self = sequel.session
@@ -150,6 +155,7 @@ fn Session.obey(edit self, command: commands.Command, edit out: List<Text>) {
     }
     :post(threat) => @post(threat, edit out)
     :preview(choice) => out.append(@preview(choice))
+    :foresee(choice) => out.append(tell_foreseen(@after_turn(choice).lines))
     :hint => out.append(@hint())
     :proceed => if @round.is_over() {
       @round = @game.next_round() else panic("the last shake finishes the session")
@@ -164,7 +170,8 @@ fn Session.obey(edit self, command: commands.Command, edit out: List<Text>) {
   }
 }
 
-// Plays the turn on a copy, so a threat isn't left posted if its move is refused.
+// Plays the turn on a copy, so a threat isn't left posted if its move is refused. A real turn and a
+// look ahead both come from here, so they can't differ.
 fn Session.after_turn(self, choice: Choice) -> Sequel {
   var session = copy self, lines = List<Text>()
   if choice.threat is some(threat) { session.post(threat, edit lines) }

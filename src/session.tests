@@ -57,6 +57,7 @@ test "after the shake, the game waits for the player" {
     "hint",
     "threat bea throws throw, and then pass",
     "try threat bea throws throw, and then pass",
+    "foresee pass",
   )
 
   expect session.respond(line) == ["This round is over.", "> Press Enter for the next round."]
@@ -466,7 +467,7 @@ test "a turn with a mistyped or refused half says why, and neither half is done"
     ("threat bea hides unpeg, and then hang sheet z9", commands.Mistake.hang.advice),
   )
 
-  expect seven().look("{each("", "try ")}{line}") == [reason]
+  expect seven().look("{each("", "try ", "foresee ")}{line}") == [reason]
 }
 
 test "once I've posted my threat, a turn with another is refused whole" {
@@ -484,4 +485,70 @@ test "trying a whole turn posts my threat first, and it can fire" {
     "!! Your threat fires! You throw the ball to lane b, and the dog chases it.",
     "Dry points would be: You 13, Bea 2, Cal 6. Nothing has really happened yet.",
   ]
+}
+
+// Checks that foreseeing a turn shows just what playing it prints, and returns what it shows.
+fn Session.foresight(self, turn: Str) -> List<Text> {
+  shown = @look("foresee {turn}")
+  var real = copy self
+  var printed = as_printed(real.respond(turn))
+  if not real.is_finished { expect printed.remove(printed.size - 1).starts_with("> ") }
+  marked = printed.map(line => copy "| {line}".trim_end())
+  expect shown.join("\n")
+    == "If you did that:\n{marked.join("\n")}\nNothing has really happened yet."
+  expect shown.all(line => line.size <= 80)
+  shown
+}
+
+test "any turn that I foresee is just what then happens" (seed: u64, pick: Size) {
+  set_time_limit(120s)
+  (session, move) = random_turn(seed)
+  threat = lookahead.possible_threats(session.round).get(pick % 20)
+  _ = session.foresight(spell_turn(Choice { threat, move }))
+}
+
+test "foreseeing a turn shows my threat, the neighbors' real moves and the picture" {
+  shown = seven().foresight("threat bea hides unpeg, and then hang sheet a1")
+  expect shown[..9] == [
+    "If you did that:",
+    "| You threaten Bea:",
+    "|   \"If you hide behind my washing, I unpeg your shelter.\"",
+    "| You hang a sheet on a1.",
+    "| Bea hangs a sheet on a2.",
+    "| !! Your threat fires! You unpeg a sheet from a1.",
+    "|    Ouch: that costs you 9 dry points.",
+    "| Cal hangs a sheet on a1.",
+    "|",
+  ]
+
+  expect seven(["threat bea hides unpeg"]).foresight("hang sheet a1") == shown[..1] + shown[3..]
+}
+
+test "foreseeing my last turn of a round shows the neighbors' threats, and stops at the shake" {
+  shown = seven(until_fourth_turn).foresight("threat bea splashes unpeg, and then hang sock e2")
+  events = [
+    "| !! Cal's threat fires",
+    "| Bea threatens Cal",
+    "| !! Bea's threat fires",
+    "| !! Your threat fires",
+    "| The dog plants",
+  ]
+
+  places = events.filter_map(event => shown.find_where(line => line.starts_with(event)))
+  expect places.size == events.size and places.is_sorted()
+  expect shown[shown.size - 2] == "| Cal scores 7, for a total of 7."
+}
+
+test "I can foresee a move with nobody left to threaten" {
+  expect seven(until_second_round + ["move b1 e1"])
+    .foresight("pass")
+    .has("| The dog plants his feet, and SHAKES!")
+}
+
+test "foreseeing the winner doesn't end the game" {
+  set_time_limit(120s)
+  var out = List<Text>()
+  expect hinted_until_last_turn(401, edit out)
+    .foresight("threat bea throws unpeg, and then throw a")
+    .has("| You and Bea share the win.")
 }
