@@ -34,6 +34,7 @@ line. Everyone has four turns a round, and the best total after three rounds win
 | `threat bea uncovers throw, and then throw d` | do both, or neither if one is refused. The comma and "and then" are optional |
 | `try throw d` | see what a move, or a threat and a move, would set off |
 | `foresee throw d` | see all that such a turn would print, with Bea's and Cal's real replies. Each line is marked with a bar |
+| `weigh throw d` | compare that move under each threat that you may post, and under none |
 | `hint`, `yard`, `help`, `quit` | get advice, see the yard again, read the rules, or leave |
 
 A threat names a neighbor who has a turn to come, a condition and a penalty.
@@ -53,7 +54,20 @@ A threat names a neighbor who has a turn to come, a condition and a penalty.
 In the picture, Bea might post "If you uncover my washing, I throw the ball at your washing". Rescue
 your sock, and she has to send the dog to your sheet. A forced move can set off other threats, so
 check with `try`. Bea and Cal try each threat against everyone's next move before they post one, and
-tell you what they think it will change.
+tell you what they think it will change. You can do better, since `foresee` and `weigh` show what
+they would really do. With `--seed 7`, `weigh hang sheet a1` prints:
+
+    If you did that, with each threat:
+    threat              Bea would      Cal would      fires  You  Bea  Cal
+    none                hang sheet a2  hang sheet b1  no       9    6    9
+    bea hides throw     hang sheet a2  hang sheet b1  yes      9    6    9
+    bea hides unpeg     hang sheet a2  hang sheet a1  yes      0    6    9
+    Threats that would give the same row as none: 14.
+
+Each row has the neighbors' moves (`-` for one with no turn left), whether your threat would have
+fired by your next turn or the shake, and everyone's dry points then. The best row is first, going by
+your lead over the average of the other two. On your last turn of the game, an outright win and then
+a shared one come before that.
 
 Bea, Cal and `hint` play for the lead in the round and ignore the totals, until the game's last three
 turns, which are Cal's, yours and Bea's. There they play to win: an outright win is best, then a

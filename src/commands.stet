@@ -9,6 +9,7 @@ pub type Command =
   | post(Threat)
   | preview(Choice)
   | foresee(Choice)
+  | weigh(Move)
   | hint
   | show_yard
   | help
@@ -23,6 +24,7 @@ pub table Mistake | advice: Str {
   throw           | "Name a lane from a to e, as in: throw d"
   preview         | "Name a move to try, as in: try throw d"
   foresee         | "Name a move to foresee, as in: foresee threat bea hides throw, and then pass"
+  weigh           | "Name a move to weigh, with no threat, as in: weigh hang sheet b2"
   threat          | "Write: threat bea|cal uncovers|splashes|hides|throws throw|unpeg"
   turn            | "Name a move after the threat, as in: threat bea hides throw, and then pass"
 }
@@ -38,6 +40,7 @@ pub fn parse(line: Str) -> Command {
     ["next"] => :proceed
     ["try", ..] => :preview(parse_turn(words[1..]) catch :unknown { fail Mistake.preview })
     ["foresee", ..] => :foresee(parse_turn(words[1..]) catch :unknown { fail Mistake.foresee })
+    ["weigh", ..] => :weigh(parse_move(words[1..]) catch :unknown { fail Mistake.weigh })
     ["hint"] => :hint
     ["yard"] => :show_yard
     ["help"] | ["?"] => :help
@@ -116,8 +119,10 @@ pub fn spell_move(move: Move) -> Text {
   }
 }
 
-pub fn spell_threat(threat: Threat) -> Text {
-  "threat {threat.target.name} {threat.condition.name} {threat.penalty.name}"
+pub fn spell_threat(threat: Threat) -> Text { "threat {spell_terms(threat)}" }
+
+pub fn spell_terms(threat: Threat) -> Text {
+  "{threat.target.name} {threat.condition.name} {threat.penalty.name}"
 }
 
 pub fn spell_turn(choice: Choice) -> Text {

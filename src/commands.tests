@@ -3,6 +3,7 @@ fn alone(move: Move) -> Choice { Choice { threat: none, move } }
 test "every move and threat can be typed" (move: Move, threat: Threat) {
   expect parse(spell_move(move)) == :play(alone(move))
   expect parse("try {spell_move(move)}") == :preview(alone(move))
+  expect parse("weigh {spell_move(move)}") == :weigh(move)
   expect parse(spell_threat(threat)) == :post(threat)
 }
 
@@ -61,6 +62,7 @@ test "a mistake is explained for the command that was meant" {
   expect parse(each("threat", "threat dog throws throw", "threat bea throws")) fails Mistake.threat
   expect parse(each("try", "try threat bea throws throw")) fails Mistake.preview
   expect parse(each("foresee", "foresee threat bea hides unpeg")) fails Mistake.foresee
+  expect parse(each("weigh", "weigh threat bea hides unpeg, and then pass")) fails Mistake.weigh
   expect parse(each("bark", "pass a1", "to")) fails Mistake.unknown
 }
 

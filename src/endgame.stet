@@ -6,13 +6,13 @@ import ./round { Choice, Round }
 import ./yard { Neighbor }
 
 // How the game ends for one neighbor. A higher rank is better.
-table Outcome  | rank: Int {
-  no_win       | 0
-  shared_win   | 1
-  outright_win | 2
+pub table Outcome | rank: Int {
+  no_win          | 0
+  shared_win      | 1
+  outright_win    | 2
 }
 
-fn outcome(game: Game, finished: Round, who: Neighbor) -> Outcome {
+pub fn outcome(game: Game, finished: Round, who: Neighbor) -> Outcome {
   // A winner is behind nobody, and an outright winner is level with nobody either.
   claim (result.rank >= 1) == every other: Neighbor { margin(game, finished, who, other) >= 0 }
   claim (result.rank == 2)

@@ -24,3 +24,4 @@ A whole turn can go on one line: threat bea hides unpeg, and then hang sheet a1
 These cost no turn, and nor do hint, yard, help and quit:
   try TURN        see what a move, or a threat and a move, would set off
   foresee TURN    see all that would follow it, with Bea's and Cal's real turns
+  weigh MOVE      compare that move under each threat you could post, best first

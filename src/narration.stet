@@ -147,5 +147,6 @@ pub fn tell_post_refusal(refusal: PostRefusal) -> Text {
     :already_posted => "You've already posted your threat for this round."
     :against_self => "You can only threaten bea or cal."
     :too_late(target) => "It's too late: {object(target)} has no turn left in this round."
+    :nobody_left => "It's too late: nobody has a turn left in this round."
   }
 }

@@ -13,7 +13,7 @@ pub type Pledge = unposted | armed(Threat) | fired(Threat)
 // All that a neighbor does in one turn.
 pub data Choice { threat: Threat?, move: Move }
 
-pub type PostRefusal = already_posted | against_self | too_late(Neighbor)
+pub type PostRefusal = already_posted | against_self | too_late(Neighbor) | nobody_left
 
 pub type Round {
   pub readonly yard: Yard,
@@ -45,6 +45,13 @@ pub fn Round.post_refusal(self, target: Neighbor) -> PostRefusal? {
   if target == @mover { return :against_self }
   if @turns_until(target) >= @turns_left { return :too_late(target) }
   none
+}
+
+// Returns why the mover can't threaten anybody now, or none if they can. If the next neighbor has
+// no turn left, nor has the one after.
+pub fn Round.any_post_refusal(self) -> PostRefusal? {
+  reason = try @post_refusal(@mover.next)
+  if reason is :too_late(_) { :nobody_left } else { reason }
 }
 
 pub fn Round.turns_until(self, neighbor: Neighbor) -> Int {

@@ -2,7 +2,7 @@
 import ./commands
 import ./computer { plan_turn }
 import ./game { Game, round_count }
-import ./lookahead { after, after_posting }
+import ./lookahead { after, after_posting, possible_threats }
 import ./moves { Move, Refusal, is_legal }
 import ./narration {
   does, subject, tell_deed, tell_firing, tell_foreseen, tell_motive, tell_posting,
@@ -10,6 +10,7 @@ import ./narration {
 import ./picture { basket, draw_stakes, draw_yard }
 import ./round { Choice, PostRefusal, Round, keeps_threats, turns_each }
 import ./threats { Deed, Threat }
+import ./weighing { Comparison, Effect, Replies, Row, compare, effect_of }
 import ./yard { Neighbor }
 
 const help: Str = embed "help.txt"
@@ -19,7 +20,7 @@ pub type Session { game: Game, round: Round, pub readonly is_finished: Bool = fa
   claim every method { (old @round).is_over() or keeps_threats(old @round, @round) }
 
 // All that follows from a turn of the player's, up to the next prompt or the end of the game.
-type Sequel { session: Session, lines: List<Text> }
+type Sequel { session: Session, lines: List<Text>, replies: Replies }
 
 pub fn Session.start(seed: u64, edit out: List<Text>) -> Session {
   claim every maker: Neighbor { is_told(result.round, maker, out) }
@@ -106,6 +107,8 @@ fn Session.obey(edit self, command: commands.Command, edit out: List<Text>) {
   claim fails
     == (not (old @round).is_over() and match command {
       :play(choice) | :preview(choice) | :foresee(choice) => is_refused(old @round, choice)
+      :weigh(move) => (old @round).any_post_refusal() is not none
+        or not is_legal(old @round.yard, old @round.mover, move)
       :post(threat) => (old @round).post_refusal(threat.target) is not none
       else => false
     })
@@ -113,7 +116,9 @@ fn Session.obey(edit self, command: commands.Command, edit out: List<Text>) {
   claim if fails { self == old self }
 
   // Looking is free.
-  claim if command is :preview(_) | :foresee(_) | :hint | :show_yard | :help { self == old self }
+  claim if command is :preview(_) | :foresee(_) | :weigh(_) | :hint | :show_yard | :help {
+    self == old self
+  }
 
   // The only move that's made or foreseen for the player is the one that was typed, under any
   // threat that was typed with it. Making it takes one turn.
@@ -122,6 +127,7 @@ fn Session.obey(edit self, command: commands.Command, edit out: List<Text>) {
       or command is :play(choice) | :foresee(choice)
         and move == choice.move
         and session == (old self).armed(choice)
+      or command == :weigh(move)
   }
 
   claim if succeeds
@@ -146,7 +152,7 @@ fn Session.obey(edit self, command: commands.Command, edit out: List<Text>) {
   }
 
   match command {
-    :play(_) | :post(_) | :preview(_) | :foresee(_) | :hint if @round.is_over() =>
+    :play(_) | :post(_) | :preview(_) | :foresee(_) | :weigh(_) | :hint if @round.is_over() =>
       out.push("This round is over.")
     :play(choice) => {
       sequel = @after_turn(choice)
@@ -156,6 +162,7 @@ fn Session.obey(edit self, command: commands.Command, edit out: List<Text>) {
     :post(threat) => @post(threat, edit out)
     :preview(choice) => out.append(@preview(choice))
     :foresee(choice) => out.append(tell_foreseen(@after_turn(choice).lines))
+    :weigh(move) => out.append(@weigh(move).draw())
     :hint => out.append(@hint())
     :proceed => if @round.is_over() {
       @round = @game.next_round() else panic("the last shake finishes the session")
@@ -176,8 +183,21 @@ fn Session.after_turn(self, choice: Choice) -> Sequel {
   var session = copy self, lines = List<Text>()
   if choice.threat is some(threat) { session.post(threat, edit lines) }
   session.play(choice.move, edit lines)
-  session.let_neighbors_play(edit lines)
-  Sequel { session, lines }
+  replies = session.let_neighbors_play(edit lines)
+  Sequel { session, lines, replies }
+}
+
+fn Session.weigh(self, move: Move) -> Comparison {
+  if @round.any_post_refusal() is some(reason) { fail reason }
+  quiet = @effect(Choice { threat: none, move })
+  threatened =
+    possible_threats(@round).map(threat => Row { threat, effect: @effect(Choice { threat, move }) })
+  compare(quiet, threatened)
+}
+
+fn Session.effect(self, choice: Choice) -> Effect {
+  sequel = @after_turn(choice)
+  effect_of(@game, sequel.session.round, sequel.replies)
 }
 
 // What this turn would set off. It only uses what's public, so the player could work it out.
@@ -228,7 +248,7 @@ fn Session.open_round(edit self, edit out: List<Text>) {
   out.push("")
   out.push("=== Round {@game.rounds_played + 1} of {round_count} ===")
   out.push("Everyone's wash: {basket(@round.yard, :you)}. {does(@round.mover, "start")}.")
-  @let_neighbors_play(edit out)
+  _ = @let_neighbors_play(edit out)
 }
 
 // Every threat goes through here, so it's announced before the next move is made.
@@ -264,7 +284,7 @@ fn tell_chain(deeds: [Deed], after: Round) -> List<Text> {
 }
 
 // Goes on until the player's turn, or the end of the round.
-fn Session.let_neighbors_play(edit self, edit out: List<Text>) {
+fn Session.let_neighbors_play(edit self, edit out: List<Text>) -> Replies {
   claim tells_news(old @round, @round, old out, out)
   claim before Session.play(session, _, lines) {
     tells_news(old @round, session.round, old out, lines)
@@ -294,6 +314,7 @@ fn Session.let_neighbors_play(edit self, edit out: List<Text>) {
     }
   }
 
+  var replies: Replies = [none; 3]
   while not @round.is_over() and @round.mover != :you {
     invariant tells_news(old @round, @round, old out, out)
     invariant keeps_threats(old @round, @round)
@@ -307,10 +328,12 @@ fn Session.let_neighbors_play(edit self, edit out: List<Text>) {
       out.push(tell_motive(@round.mover, posting))
     }
 
+    replies[Int(@round.mover)] = plan.move
     @play(plan.move, edit out) catch _ { panic("a neighbor only plans a legal move") }
   }
 
   if @round.is_over() { @shake(edit out) } else { @show_yard(edit out) }
+  replies
 }
 
 fn Session.show_yard(self, edit out: List<Text>) {

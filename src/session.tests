@@ -58,6 +58,7 @@ test "after the shake, the game waits for the player" {
     "threat bea throws throw, and then pass",
     "try threat bea throws throw, and then pass",
     "foresee pass",
+    "weigh pass",
   )
 
   expect session.respond(line) == ["This round is over.", "> Press Enter for the next round."]
@@ -271,7 +272,7 @@ fn ending(totals: [Int; 3], yard: Yard, turns: Size, posted: [(Neighbor, Threat)
 
 fn Session.after_neighbors(take self) -> Session {
   var ignored = List<Text>()
-  @let_neighbors_play(edit ignored)
+  _ = @let_neighbors_play(edit ignored)
   self
 }
 
@@ -551,4 +552,75 @@ test "foreseeing the winner doesn't end the game" {
   expect hinted_until_last_turn(401, edit out)
     .foresight("threat bea throws unpeg, and then throw a")
     .has("| You and Bea share the win.")
+}
+
+const weigh_heading: List<Text> = [
+  "If you did that, with each threat:",
+  "threat              Bea would      Cal would      fires  You  Bea  Cal",
+]
+
+test "weighing a move leaves out the threats that change nothing, and puts none first of equals" {
+  expect seven().look("weigh hang sheet a1")
+    == weigh_heading + [
+      "none                hang sheet a2  hang sheet b1  no       9    6    9",
+      "bea hides throw     hang sheet a2  hang sheet b1  yes      9    6    9",
+      "bea hides unpeg     hang sheet a2  hang sheet a1  yes      0    6    9",
+      "Threats that would give the same row as none: 14.",
+    ]
+}
+
+test "weighing a move ranks none with the rest, by my lead at the shake" {
+  expect seven(until_fourth_turn).look("weigh hang sock e2")
+    == weigh_heading + [
+      "bea splashes unpeg  hang sock d1   throw c        yes      3    7    7",
+      "bea throws unpeg    hang sock d1   throw c        yes      3    7    7",
+      "none                hang sock d1   throw b        no       3   13    7",
+      "bea splashes throw  throw b        hang sock d1   yes      3   10   10",
+      "bea throws throw    throw b        hang sock d1   yes      3   10   10",
+      "cal hides throw     hang sock d1   hang sock c3   yes      3   13    8",
+      "cal hides unpeg     hang sock d1   hang sock c3   yes      3   13    8",
+      "cal splashes throw  hang sock d1   hang sock d2   yes      3   13    9",
+      "cal throws throw    hang sock d1   hang sock d2   yes      3   13    9",
+      "cal splashes unpeg  hang sock d1   hang sock c1   yes      3   13   10",
+      "cal throws unpeg    hang sock d1   hang sock c1   yes      3   13   10",
+      "Threats that would give the same row as none: 6.",
+    ]
+}
+
+test "on my last turn of the game, a share of the win is ranked above a better lead" {
+  set_time_limit(120s)
+  var out = List<Text>()
+  session = hinted_until_last_turn(401, edit out)
+  expect session.totals() == [25, 20, 16]
+  expect session.look("weigh throw a")
+    == weigh_heading + [
+      "bea throws unpeg    hang sock a1   -              yes     10   15   17",
+      "bea throws throw    move d1 b1     -              yes      9   15    2",
+      "none                hang sock d3   -              no      10   16   17",
+      "bea hides throw     hang sock e3   -              no      10   16   17",
+      "bea hides unpeg     hang sock e3   -              no      10   16   17",
+      "Threats that would give the same row as none: 4.",
+    ]
+}
+
+test "weighing is refused as a threat would be, and only then for its move" {
+  line = each("weigh pass", "weigh move a1 b1")
+  posted_already: List<Text> = ["You've already posted your threat for this round."]
+  expect seven(["threat bea hides unpeg"]).look(line) == posted_already
+  expect seven(until_second_round + ["threat cal hides throw, move b1 e1"]).look(line)
+    == posted_already
+  expect seven(until_second_round + ["move b1 e1"]).look(line)
+    == ["It's too late: nobody has a turn left in this round."]
+  expect seven().look("weigh move a1 b1") == ["Nothing of yours hangs on a1."]
+}
+
+test "a look ahead with no move, or weighing with a threat, gets one line of advice" {
+  line = each(
+    "foresee",
+    "foresee threat bea hides unpeg",
+    "weigh",
+    "weigh threat bea hides unpeg, and then pass",
+  )
+
+  expect seven().look(line) is [advice] and advice.starts_with("Name a move to ")
 }
