@@ -624,3 +624,105 @@ test "a look ahead with no move, or weighing with a threat, gets one line of adv
 
   expect seven().look(line) is [advice] and advice.starts_with("Name a move to ")
 }
+
+// The move that these lines say that a neighbor chose, as it would be typed.
+fn told_move(printed: [Text], who: Str) -> Text {
+  for line in printed {
+    if not line.starts_with("{who} ") { continue }
+    match line.trim_suffix(".").words().list()[1..] {
+      ["hangs", "a", kind, "on", to] => return "hang {kind} {to}"
+      ["moves", "a", _, "from", from, "to", to] => return "move {from} {to}"
+      ["unpegs", "a", _, "from", from] => return "unpeg {from}"
+      ["throws", "the", "ball", "to", "lane", to, ..] => return "throw {to.trim_suffix(",")}"
+      ["passes"] => return "pass"
+      else => {}
+    }
+  }
+
+  "-"
+}
+
+type ModelRow { threat: Text, cells: Text, result: Int, lead: Int }
+
+// Really types the threat and the move, and reads the row from what's printed.
+fn Session.model_row(take self, threat: Str, move: Move) -> ModelRow? {
+  if threat != "none" and not @respond("threat {threat}")[0].starts_with("You threaten") {
+    return none
+  }
+
+  printed = as_printed(@respond(spell_move(move)))
+  fires = if printed.any(line => line.starts_with("!! Your threat fires")) { "yes" } else { "no" }
+  [you, bea, cal] = Neighbor.all.map(who => @round.yard.dry_points(who)) else panic("three play")
+  last = printed[printed.size - 1]
+  is_shared = last.starts_with("You and") or last.starts_with("All three")
+  ModelRow {
+    threat,
+    cells: "{told_move(printed, "Bea")} {told_move(printed, "Cal")} {fires} {you} {bea} {cal}",
+    result: if last.starts_with("You win") { 2 } else if is_shared { 1 } else { 0 },
+    lead: 2 * you - bea - cal,
+  }
+}
+
+// The table below its heading, worked out from the ticket's words, with single spaces.
+fn Session.model_table(self, move: Move) -> List<Text> {
+  quiet = @model_row("none", move) else panic("no threat is always allowed")
+  var rows: List<ModelRow> = [quiet], same = 0
+  for target in ["bea", "cal"] {
+    for condition in ["uncovers", "splashes", "hides", "throws"] {
+      for penalty in ["throw", "unpeg"] {
+        row = @model_row("{target} {condition} {penalty}", move) else continue
+        if row.cells == quiet.cells {
+          same += 1
+          continue
+        }
+
+        place = rows.count(other => (other.result, other.lead) >= (row.result, row.lead))
+        rows.insert(place, row)
+      }
+    }
+  }
+
+  var lines = rows.map(row => "{row.threat} {row.cells}")
+  if same > 0 {
+    lines.push("Threats that would give the same row as none: {same}.")
+  }
+
+  lines
+}
+
+fn Session.expect_true_table(self, move: Move) {
+  shown = @look("weigh {spell_move(move)}")
+  expect shown.all(line => line.size <= 80)
+  if @round.pledge(:you) is not :unposted or @round.turns_left == 1 {
+    expect shown.size == 1
+  } else {
+    expect shown[2..].map(line => line.words().list().join(" ")) == @model_table(move)
+  }
+}
+
+// Each case plays the neighbors' turns up to 34 times, so the seeds are few and fixed.
+test "the table has just what happens if I really play each turn" {
+  set_time_limit(120s)
+  (session, move) = random_turn(u64(each(0..24)))
+  session.expect_true_table(move)
+}
+
+test "in any close ending, the table has just what happens, and the best result first" (
+  seed: u64,
+  pick: Size,
+) {
+  (game, round) = close_ending(seed, 2)
+  moves = legal_moves(round.yard, :you)
+  Session { game, round }.expect_true_table(moves[pick % moves.size])
+}
+
+test "there's no count of threats that were left out if there are none" {
+  quiet = Effect { replies: [none; 3], fires: false, dry_points: [0; 3], outcome: none }
+  threat = Threat { target: :bea, condition: :throws, penalty: :throw }
+  rows: List<Row> = [Row { threat, effect: Effect { ..quiet, fires: true } }]
+  expect compare(quiet, rows).draw()
+    == weigh_heading + [
+      "none                -              -              no       0    0    0",
+      "bea throws throw    -              -              yes      0    0    0",
+    ]
+}
