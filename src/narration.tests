@@ -130,10 +130,10 @@ test "each foreseen line is marked, even a blank one or the second of a pair" {
 test "what's said of any threat or deed still fits 80 columns once it's marked" (
   maker: Neighbor,
   threat: Threat,
-  yard: Yard,
+  before: Yard,
+  after: Yard,
 ) {
-  move = threat.forced_move(maker, yard)
-  forced = Deed { actor: maker, move, before: yard, after: after_move(yard, maker, move) }
+  forced = Deed { actor: maker, move: threat.forced_move(maker, before), before, after }
   said = [tell_posting(maker, threat), tell_threat(maker, threat), tell_firing(threat, forced)]
   expect tell_foreseen(said).all(line => line.size <= 80)
 }
