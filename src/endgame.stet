@@ -18,14 +18,13 @@ pub fn outcome(game: Game, finished: Round, who: Neighbor) -> Outcome {
   claim (result.rank == 2)
     == every other: Neighbor { other == who or margin(game, finished, who, other) > 0 }
 
-  own = final_total(game, finished, who)
-  rival = max(final_total(game, finished, who.next), final_total(game, finished, who.next.next))
+  dry = finished.yard.all_dry_points()
+  own = final_total(game, dry, who)
+  rival = max(final_total(game, dry, who.next), final_total(game, dry, who.next.next))
   if own > rival { :outright_win } else if own == rival { :shared_win } else { :no_win }
 }
 
-fn final_total(game: Game, finished: Round, who: Neighbor) -> Int {
-  game.score(who) + finished.yard.dry_points(who)
-}
+fn final_total(game: Game, dry: [Int; 3], who: Neighbor) -> Int { game.score(who) + dry[Int(who)] }
 
 // What an ending is worth to a neighbor. The outcome comes first, and then the lead in the round.
 fn merit(game: Game, finished: Round, who: Neighbor) -> (Int, Int) {

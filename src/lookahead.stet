@@ -1,5 +1,6 @@
 // Predicts the next few moves, supposing that each neighbor does what's best for themselves. It
 // plays them on copies of the real round, so it sees just the threats that everyone can see.
+import arrays
 import ./moves { Move, is_legal, legal_moves }
 import ./round { Round }
 import ./threats { Condition, Penalty, Threat }
@@ -70,6 +71,10 @@ pub fn after(take round: Round, move: Move) -> Round {
 
 // What each neighbor can hope to score, in quarters of a point.
 fn prospects(round: Round) -> [Int; 3] {
+  if round.is_over() {
+    return arrays.map(round.yard.all_dry_points(), dry => 4 * dry)
+  }
+
   var totals = [0; 3]
   for peg in all_pegs {
     garment = round.yard.at(peg) else continue
@@ -81,11 +86,7 @@ fn prospects(round: Round) -> [Int; 3] {
 
 // While the dog may still move, a garment in the spray isn't lost, and one in the open isn't safe.
 fn quarters(round: Round, peg: Peg) -> Int {
-  if round.yard.is_soaked(peg) {
-    return if round.is_over() { 0 } else { 1 }
-  }
-
-  if round.is_over() or round.yard.is_sheltered(peg) { 4 } else { 2 }
+  if round.yard.is_soaked(peg) { 1 } else if round.yard.is_sheltered(peg) { 4 } else { 2 }
 }
 
 pub fn possible_threats(round: Round) -> List<Threat> {

@@ -97,6 +97,23 @@ pub fn Yard.dry_points(self, owner: Neighbor) -> Int {
   all_pegs.sum(peg => @points_at(peg, owner))
 }
 
+// Everyone's dry points from one look at the yard, for a search that scores a great many.
+pub fn Yard.all_dry_points(self) -> [Int; 3] {
+  claim every owner: Neighbor { result[Int(owner)] == @dry_points(owner) }
+
+  var totals = [0; 3]
+  for lane in 0..lane_count {
+    var is_in_spray = @is_sprayed(lane)
+    for line in 0..line_count {
+      garment = @lanes[lane][line] else continue
+      if not is_in_spray { totals[Int(garment.owner)] += points(garment.kind, line) }
+      is_in_spray = false
+    }
+  }
+
+  totals
+}
+
 // The amounts that the help gives.
 spec fn Yard.earns(self, peg: Peg, owner: Neighbor) -> Int {
   garment = @at(peg) else return 0

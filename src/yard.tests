@@ -44,3 +44,7 @@ fn model_points(yard: Yard, owner: Neighbor) -> Int {
 test "scores agree with following the spray" (yard: Yard, owner: Neighbor) {
   expect yard.dry_points(owner) == model_points(yard, owner)
 }
+
+test "scoring everyone at once gives each their own dry points" (yard: Yard, owner: Neighbor) {
+  expect yard.all_dry_points()[Int(owner)] == yard.dry_points(owner)
+}

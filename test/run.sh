@@ -21,6 +21,13 @@ for seed in 101 225 401; do
   tail -n 1 timed | grep -q 'win'
 done
 
+# Weighing a move answers within three seconds. It's slowest just before Cal's last turn, which it
+# plays 17 times. This is the slowest position that was found in 3,000 games. Scripts get a
+# development build, which is over twice as slow here as the real one, so the limit is doubled.
+printf '%s\n' pass pass pass pass next pass 'throw c' pass pass next 'throw d' 'throw e' \
+  'weigh throw a' | (ulimit -t 6 && "$PROGRAM" --seed 1677) > weighed
+grep -q '^none ' weighed
+
 # A very long line is just a mistake.
 { head -c 20000000 /dev/zero | tr '\0' 'x'; printf '\nquit\n'; } | "$PROGRAM" > long
 grep -q "That isn't a command" long
