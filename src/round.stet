@@ -50,6 +50,8 @@ pub fn Round.post_refusal(self, target: Neighbor) -> PostRefusal? {
 // Returns why the mover can't threaten anybody now, or none if they can. If the next neighbor has
 // no turn left, nor has the one after.
 pub fn Round.any_post_refusal(self) -> PostRefusal? {
+  claim (result is none) == any target: Neighbor { @post_refusal(target) is none }
+
   reason = try @post_refusal(@mover.next)
   if reason is :too_late(_) { :nobody_left } else { reason }
 }

@@ -10,7 +10,7 @@ import ./narration {
 import ./picture { basket, draw_stakes, draw_yard }
 import ./round { Choice, PostRefusal, Round, keeps_threats, turns_each }
 import ./threats { Deed, Threat }
-import ./weighing { Comparison, Effect, Replies, Row, compare, effect_of }
+import ./weighing { Comparison, Effect, Replies, Row, compare, effect_of, is_best_first }
 import ./yard { Neighbor }
 
 const help: Str = embed "help.txt"
@@ -145,6 +145,26 @@ fn Session.obey(edit self, command: commands.Command, edit out: List<Text>) {
       and @round.turns_left == old @round.turns_left
   }
 
+  // So is one that was typed with a move, which leaves no half of a turn undone.
+  claim if succeeds
+      and (old self).awaits_player()
+      and not (old @round).is_over()
+      and command is :play(choice)
+      and choice.threat is some(threat) {
+    posted(@round, :you) == threat
+  }
+
+  // What's foreseen or weighed for a turn is what playing it prints and does.
+  claim if succeeds and not (old @round).is_over() {
+    match command {
+      :play(choice) => self == (old self).after_turn(choice).session
+        and out == old out + (old self).after_turn(choice).lines
+      :foresee(choice) => out == old out + tell_foreseen((old self).after_turn(choice).lines)
+      :weigh(move) => out == old out + (old self).weigh(move).draw()
+      else => true
+    }
+  }
+
   // Nothing else posts a threat in the player's name.
   claim if command is not :post(_) and posted(@round, :you) is not none {
     posted(@round, :you) == posted(old @round, :you)
@@ -180,6 +200,16 @@ fn Session.obey(edit self, command: commands.Command, edit out: List<Text>) {
 // Plays the turn on a copy, so a threat isn't left posted if its move is refused. A real turn and a
 // look ahead both come from here, so they can't differ.
 fn Session.after_turn(self, choice: Choice) -> Sequel {
+  claim before Session.play(trial, move, _) {
+    trial.round.mover != :you or move == choice.move and trial == @armed(choice)
+  }
+
+  claim before Session.play(trial, _, told) {
+    every maker: Neighbor {
+      is_told(trial.round, maker, told) or is_old_news(@round, trial.round, maker)
+    }
+  }
+
   var session = copy self, lines = List<Text>()
   if choice.threat is some(threat) { session.post(threat, edit lines) }
   session.play(choice.move, edit lines)
@@ -188,14 +218,59 @@ fn Session.after_turn(self, choice: Choice) -> Sequel {
 }
 
 fn Session.weigh(self, move: Move) -> Comparison {
+  // Each row is a turn that the player may take, and has what would follow from it.
+  claim if succeeds {
+    every row in result.rows {
+      choice = Choice { threat: row.threat, move }
+      not is_refused(@round, choice) and row.effect == @effect(choice)
+    }
+  }
+
+  // There's a row for no threat, and for each threat that would make a difference.
+  claim if succeeds { result.rows.any(row => row.threat is none) }
+  claim if succeeds {
+    every threat: Threat {
+      if @round.post_refusal(threat.target) is none {
+        result.rows.any(row => row.threat == threat)
+          or @effect(Choice { threat, move }) == @effect(Choice { threat: none, move })
+      }
+    }
+  }
+
+  // No other threat has one.
+  claim if succeeds {
+    every row in result.rows {
+      row.threat is none or row.effect != @effect(Choice { threat: none, move })
+    }
+  }
+
+  claim if succeeds { is_best_first(result.rows) }
+
   if @round.any_post_refusal() is some(reason) { fail reason }
   quiet = @effect(Choice { threat: none, move })
-  threatened =
-    possible_threats(@round).map(threat => Row { threat, effect: @effect(Choice { threat, move }) })
+  threats = possible_threats(@round)
+  threatened = threats.map(threat => Row { threat, effect: @effect(Choice { threat, move }) })
+  prove every at in 0..threats.size {
+    threatened[at].threat == threats[at] and threatened.has(threatened[at])
+  }
+
+  prove every at in 0..threats.size {
+    threatened[at].effect == @effect(Choice { threat: threats[at], move })
+  }
+
   compare(quiet, threatened)
 }
 
 fn Session.effect(self, choice: Choice) -> Effect {
+  claim if succeeds {
+    real = @after_turn(choice)
+    result.replies == real.replies
+      and result.fires == (real.session.round.pledge(:you) is :fired(_))
+      and every who: Neighbor {
+        result.dry_points[Int(who)] == real.session.round.yard.dry_points(who)
+      }
+  }
+
   sequel = @after_turn(choice)
   effect_of(@game, sequel.session.round, sequel.replies)
 }
@@ -314,6 +389,15 @@ fn Session.let_neighbors_play(edit self, edit out: List<Text>) -> Replies {
     }
   }
 
+  // It returns each move that was made, and none for a neighbor who had no turn.
+  claim every Session.play(played, move, _) returned _ {
+    result[Int(played.round.mover.next.next)] == move
+  }
+
+  claim every who: Neighbor {
+    (result[Int(who)] is not none) == has_moved(old @round, @round, who)
+  }
+
   var replies: Replies = [none; 3]
   while not @round.is_over() and @round.mover != :you {
     invariant tells_news(old @round, @round, old out, out)
@@ -321,6 +405,13 @@ fn Session.let_neighbors_play(edit self, edit out: List<Text>) -> Replies {
     invariant posted(@round, :you) == posted(old @round, :you)
     invariant @round.turns_left - @round.turns_until(:you)
       == old @round.turns_left - (old @round).turns_until(:you)
+    invariant every who: Neighbor {
+      (replies[Int(who)] is not none) == has_moved(old @round, @round, who)
+    }
+
+    invariant every Session.play(played, move, _) returned _ {
+      replies[Int(played.round.mover.next.next)] == move
+    }
 
     plan = plan_turn(@game, @round)
     if plan.posting is some(posting) {
@@ -388,6 +479,10 @@ spec fn Session.armed(self, choice: Choice) -> Session {
 spec fn is_refused(round: Round, choice: Choice) -> Bool {
   choice.threat is some(threat) and round.post_refusal(threat.target) is not none
     or not is_legal(round.yard, round.mover, choice.move)
+}
+
+spec fn has_moved(before: Round, after: Round, who: Neighbor) -> Bool {
+  before.turns_until(who) < before.turns_left - after.turns_left
 }
 
 spec fn ends_round(before: Session, after: Session) -> Bool {

@@ -39,6 +39,14 @@ pub fn effect_of(game: Game, reached: Round, replies: Replies) -> Effect {
 // Leaves out the threats that make no difference, and puts the best row first. Equal rows stay in
 // the order that they were given.
 pub fn compare(quiet: Effect, threatened: [Row]) -> Comparison {
+  claim every row: Row {
+    result.rows.has(row)
+      == (row == Row { threat: none, effect: quiet } or threatened.has(row) and row.effect != quiet)
+  }
+
+  claim result.rows.size + result.left_out == 1 + threatened.size
+  claim is_best_first(result.rows)
+
   var rows: List<Row> = [Row { threat: none, effect: quiet }]
   rows.append(threatened.filter(row => row.effect != quiet))
   rows.sort_by(row => (-(row.effect.outcome?.rank else 0), -row.effect.lead()))
@@ -46,7 +54,10 @@ pub fn compare(quiet: Effect, threatened: [Row]) -> Comparison {
 }
 
 // How far the player is ahead of the average of the other two, in halves of a point.
-fn Effect.lead(self) -> Int { 3 * @dry_points[Int(Neighbor.you)] - @dry_points.sum() }
+fn Effect.lead(self) -> Int {
+  [you, bea, cal] = @dry_points
+  2 * you - bea - cal
+}
 
 pub fn Comparison.draw(self) -> List<Text> {
   var lines: List<Text> = [
@@ -76,4 +87,18 @@ fn Effect.reply(self, who: Neighbor) -> Text {
 
 fn columns(threat: Str, bea: Str, cal: Str, fires: Str) -> Text {
   "{threat.pad_end(20)}{bea.pad_end(15)}{cal.pad_end(15)}{fires.pad_end(5)}"
+}
+
+pub spec fn is_best_first(rows: [Row]) -> Bool {
+  every at in 1..rows.size { is_as_good(rows[at - 1].effect, rows[at].effect) }
+}
+
+// The game's result comes first, and then the player's lead over the average of the other two.
+spec fn is_as_good(one: Effect, other: Effect) -> Bool {
+  gain = (one.outcome?.rank else 0) - (other.outcome?.rank else 0)
+  gain > 0 or gain == 0 and double_lead(one.dry_points) >= double_lead(other.dry_points)
+}
+
+spec fn double_lead(dry: [Int; 3]) -> Int {
+  2 * dry[Int(Neighbor.you)] - dry[Int(Neighbor.bea)] - dry[Int(Neighbor.cal)]
 }

@@ -103,8 +103,14 @@ pub fn Yard.all_dry_points(self) -> [Int; 3] {
 
   var totals = [0; 3]
   for lane in 0..lane_count {
+    invariant @adds_up(totals, lane * line_count)
+
     var is_in_spray = @is_sprayed(lane)
     for line in 0..line_count {
+      invariant @adds_up(totals, lane * line_count + line)
+      invariant is_in_spray
+        == (@is_sprayed(lane) and every front in 0..line { @lanes[lane][front] is none })
+
       garment = @lanes[lane][line] else continue
       if not is_in_spray { totals[Int(garment.owner)] += points(garment.kind, line) }
       is_in_spray = false
@@ -112,6 +118,13 @@ pub fn Yard.all_dry_points(self) -> [Int; 3] {
   }
 
   totals
+}
+
+// These are the totals of this many pegs, from the start of `all_pegs`.
+spec fn Yard.adds_up(self, totals: [Int; 3], pegs: Int) -> Bool {
+  every owner: Neighbor {
+    totals[Int(owner)] == all_pegs[..pegs].sum(peg => @earns(peg, owner))
+  }
 }
 
 // The amounts that the help gives.
