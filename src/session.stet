@@ -200,6 +200,14 @@ fn Session.obey(edit self, command: commands.Command, edit out: List<Text>) {
 // Plays the turn on a copy, so a threat isn't left posted if its move is refused. A real turn and a
 // look ahead both come from here, so they can't differ.
 fn Session.after_turn(self, choice: Choice) -> Sequel {
+  claim fails == is_refused(@round, choice)
+  claim if succeeds {
+    every maker: Neighbor {
+      is_told(result.session.round, maker, result.lines)
+        or is_old_news(@round, result.session.round, maker)
+    }
+  }
+
   claim before Session.play(trial, move, _) {
     trial.round.mover != :you or move == choice.move and trial == @armed(choice)
   }
@@ -218,6 +226,9 @@ fn Session.after_turn(self, choice: Choice) -> Sequel {
 }
 
 fn Session.weigh(self, move: Move) -> Comparison {
+  claim fails
+    == (@round.any_post_refusal() is not none or not is_legal(@round.yard, @round.mover, move))
+
   // Each row is a turn that the player may take, and has what would follow from it.
   claim if succeeds {
     every row in result.rows {
@@ -269,6 +280,18 @@ fn Session.effect(self, choice: Choice) -> Effect {
       and every who: Neighbor {
         result.dry_points[Int(who)] == real.session.round.yard.dry_points(who)
       }
+  }
+
+  // The result is given just when the game would end, and goes by the totals that it would end
+  // with.
+  claim if succeeds and not @is_finished and @game.rounds_played < 3 {
+    end = @after_turn(choice).session
+    rival = max(end.game.score(:bea), end.game.score(:cal))
+    if end.is_finished {
+      result.outcome?.rank == 1 + (end.game.score(:you) - rival).sign()
+    } else {
+      result.outcome is none
+    }
   }
 
   sequel = @after_turn(choice)
@@ -419,8 +442,12 @@ fn Session.let_neighbors_play(edit self, edit out: List<Text>) -> Replies {
       out.push(tell_motive(@round.mover, posting))
     }
 
+    prove tells_news(old @round, @round, old out, out)
+    prove posted(@round, :you) == posted(old @round, :you)
+    spec before = @round
     replies[Int(@round.mover)] = plan.move
     @play(plan.move, edit out) catch _ { panic("a neighbor only plans a legal move") }
+    prove every maker: Neighbor { posted(@round, maker) == posted(before, maker) }
   }
 
   if @round.is_over() { @shake(edit out) } else { @show_yard(edit out) }
