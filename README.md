@@ -98,10 +98,18 @@ Proved, for every yard, move and line that's typed:
   only tested.
 - A move is accepted just when the table above allows it, and changes just the pegs that it names.
   No move loses or doubles a garment, or touches another neighbor's.
-- A command that's mistyped or refused changes nothing, and nor does `try`, `hint`, `yard` or
-  `help`. The move or threat that you choose is the one that's made. You're never asked to move for
-  a neighbor, and the computer never moves or threatens for you. Which command a line stands for is
+- A command that's mistyped or refused changes nothing, and nor does `try`, `foresee`, `weigh`,
+  `hint`, `yard` or `help`. The move or threat that you choose is the one that's made. You're never
+  asked to move for a neighbor, and the computer never moves or threatens for you. Which command a
+  line stands for is only tested.
+- A turn on one line is refused just when its threat or its move would be, and then neither is done.
+  Otherwise both are. That it prints what the two commands would, and which refusal comes first, are
   only tested.
+- `foresee` is given just the lines that playing that turn would print. Marking them is only tested.
+- Each row of `weigh` has the moves, the firing and the dry points that playing that turn would
+  bring. There's a row for `none`, and for just those of your threats that would differ from it. The
+  best is first, by the game's real result and then by your lead. The order of equal rows, the
+  count of those left out and the drawing of the table are only tested.
 - A computer neighbor only plans a legal move and a threat that it may post. They're also checked as
   yours are, on every turn. It posts and plays just what it planned.
 - Bea's last move of the game has the best result for her of all her legal moves.
@@ -118,4 +126,5 @@ runs, and it stops if one is wrong.
 The deal, the drawing, the sentences, the exit codes, the speed and how well the computer chooses
 before the last three turns are only tested. One test replays whole games from what they print, and
 checks the threats, moves, firings, pictures, scores and prompts against its replay. The conditions,
-the penalties, the scores and the last three turns are also tested against separate models.
+the penalties, the scores, the last three turns and `weigh`'s table are also tested against separate
+models.

@@ -202,6 +202,10 @@ fn Session.obey(edit self, command: commands.Command, edit out: List<Text>) {
 fn Session.after_turn(self, choice: Choice) -> Sequel {
   claim fails == is_refused(@round, choice)
   claim if succeeds {
+    any Session.let_neighbors_play returned made { result.replies == made }
+  }
+
+  claim if succeeds {
     every maker: Neighbor {
       is_told(result.session.round, maker, result.lines)
         or is_old_news(@round, result.session.round, maker)
