@@ -1,6 +1,5 @@
 // Predicts the next few moves, supposing that each neighbor does what's best for themselves. It
 // plays them on copies of the real round, so it sees just the threats that everyone can see.
-import arrays
 import ./moves { Move, is_legal, legal_moves }
 import ./round { Round }
 import ./threats { Condition, Penalty, Threat }
@@ -72,7 +71,8 @@ pub fn after(take round: Round, move: Move) -> Round {
 // What each neighbor can hope to score, in quarters of a point.
 fn prospects(round: Round) -> [Int; 3] {
   if round.is_over() {
-    return arrays.map(round.yard.all_dry_points(), dry => 4 * dry)
+    [you, bea, cal] = round.yard.all_dry_points()
+    return [4 * you, 4 * bea, 4 * cal]
   }
 
   var totals = [0; 3]

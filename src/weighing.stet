@@ -1,5 +1,4 @@
 // Compares what one move leads to under each threat, and draws that as a table.
-import arrays
 import ./commands { spell_move, spell_terms }
 import ./endgame { Outcome, outcome }
 import ./game { Game }
@@ -27,7 +26,7 @@ pub fn effect_of(game: Game, reached: Round, replies: Replies) -> Effect {
   Effect {
     replies,
     fires: reached.pledge(:you) is :fired(_),
-    dry_points: arrays.map([Neighbor.you, :bea, :cal], who => reached.yard.dry_points(who)),
+    dry_points: reached.yard.all_dry_points(),
     outcome: if game.is_in_last_round() and reached.is_over() {
       outcome(game, reached, :you)
     } else {
