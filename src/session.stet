@@ -273,7 +273,13 @@ fn Session.weigh(self, move: Move) -> Comparison {
     threatened[at].effect == @effect(Choice { threat: threats[at], move })
   }
 
-  compare(quiet, threatened)
+  prove every row in threatened { not is_refused(@round, Choice { threat: row.threat, move }) }
+  comparison = compare(quiet, threatened)
+  prove every at in 0..threats.size {
+    comparison.rows.any(row => row.threat == threats[at]) or threatened[at].effect == quiet
+  }
+
+  comparison
 }
 
 fn Session.effect(self, choice: Choice) -> Effect {
