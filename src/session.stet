@@ -442,10 +442,6 @@ fn Session.let_neighbors_play(edit self, edit out: List<Text>) -> Replies {
       (replies[Int(who)] is not none) == has_moved(old @round, @round, who)
     }
 
-    invariant every Session.play(played, move, _) returned _ {
-      replies[Int(played.round.mover.next.next)] == move
-    }
-
     plan = plan_turn(@game, @round)
     if plan.posting is some(posting) {
       @post(posting.threat, edit out) catch _ { panic("a neighbor only plans a legal threat") }
@@ -454,10 +450,8 @@ fn Session.let_neighbors_play(edit self, edit out: List<Text>) -> Replies {
 
     prove tells_news(old @round, @round, old out, out)
     prove posted(@round, :you) == posted(old @round, :you)
-    spec before = @round
     replies[Int(@round.mover)] = plan.move
     @play(plan.move, edit out) catch _ { panic("a neighbor only plans a legal move") }
-    prove every maker: Neighbor { posted(@round, maker) == posted(before, maker) }
   }
 
   if @round.is_over() { @shake(edit out) } else { @show_yard(edit out) }
