@@ -2,7 +2,7 @@
 
 ## Open questions about the spec
 
-None.
+Should a list of turns play on into a threat that I haven't seen? The ticket for lists stops one only at a refusal or the shake. But Bea or Cal may post a threat partway through, when my later moves are already typed, and rule 3 and SPEC.md say that I see it first. With `--seed 7`, `hang sheet c3; hang shirt d1; throw b` would walk into one of Cal's. Rule 3 is kept, so a list also stops before a move that would set off such a threat. It plays on past a new threat that its moves don't set off.
 
 ## Rules that must always hold
 
@@ -19,6 +19,8 @@ None.
 11. What `foresee` or `weigh` shows is just what happens if I then play that turn.
 12. Looking ahead changes nothing, however often I do it.
 13. A turn on one line is done whole, or not at all.
+14. A turn that's played from a list does just what it would on a line of its own.
+15. A list with a mistyped part changes nothing.
 
 ## Other rules that a player would notice
 
@@ -41,8 +43,10 @@ None.
 - After a shake, the game waits for an empty line or `next`.
 - Commands ignore case, and the words at, if, on, then and to. A comma and the word "and" are only allowed between a threat and its move. A threat that's followed by either, but by no move, isn't posted.
 - A mistyped line gets one line of advice, even between rounds or if its other half would be refused. So does a look ahead with no move, or `weigh` with a threat. If both halves of a turn would be refused, I'm told about the threat.
+- In a list, a part that would get advice on a line of its own gets that advice, even a look ahead such as `try throw z`. Only a well-typed command that isn't a turn, or an empty part, gets the advice about semicolons.
+- A list stops for an unseen threat even if my move would only set it off through a chain. That turn isn't played at all, so a threat of mine in it isn't posted. It's counted, and no other line is added, since the new threat is already shown above the count.
 - `weigh` is refused if I've posted my threat, or else if nobody is left to threaten, or else if the move is illegal. `foresee` still works in the first two cases.
-- Between rounds, a turn or a look ahead only says "This round is over." No look ahead goes past the shake.
+- Between rounds, a turn, a list of turns or a look ahead only says "This round is over." No look ahead goes past the shake.
 - `weigh` ranks by my lead in dry points over the average of the other two. On my last turn of the game, an outright win and then a shared one come before that. Among equals, `none` is first, then Bea is before Cal, and then conditions and penalties go in the help's order.
 - In `weigh`, a threat with nothing to act on counts as firing. A row doesn't show the neighbors' own threats, so a threat that only changes those is left out as the same as `none`.
 - `weigh` answers within three seconds, and all else within one. Every line fits 80 columns.
