@@ -6,6 +6,7 @@ import ./yard { Kind, Lane, Line, Neighbor, Peg }
 
 pub type Command =
   | play(Choice)
+  | play_list(List<Choice>)
   | post(Threat)
   | preview(Choice)
   | foresee(Choice)
@@ -27,12 +28,28 @@ pub table Mistake | advice: Str {
   weigh           | "Name a move to weigh, with no threat, as in: weigh hang sheet b2"
   threat          | "Write: threat bea|cal uncovers|splashes|hides|throws throw|unpeg"
   turn            | "Name a move after the threat, as in: threat bea hides throw, and then pass"
+  list            | "Only turns go between semicolons, as in: hang sheet a1; throw d"
 }
 
 // These only make a command read better, as in "threat if bea throws then throw".
 const filler: List<Text> = ["at", "if", "on", "then", "to"]
 
 pub fn parse(line: Str) -> Command {
+  if line.has(';') { :play_list(parse_list(line)) } else { parse_command(line) }
+}
+
+// Each part is read as if it were on a line of its own, and has to be a turn.
+fn parse_list(line: Str) -> List<Choice> {
+  var turns = List<Choice>()
+  for part in line.split(';') {
+    :play(choice) = parse_command(part) else fail Mistake.list
+    turns.push(choice)
+  }
+
+  turns
+}
+
+fn parse_command(line: Str) -> Command {
   lowered = line.lower_ascii()
   words = words_of(lowered)
   match words {

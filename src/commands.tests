@@ -66,6 +66,37 @@ test "a mistake is explained for the command that was meant" {
   expect parse(each("bark", "pass a1", "to")) fails Mistake.unknown
 }
 
+test "any turns can be typed as a list" (first: Choice, rest: List<Choice>, last: Choice) {
+  turns = [first] + rest + [last]
+  expect parse(turns.map(spell_turn).join(each(";", "; ", " \t;  "))) == :play_list(turns)
+}
+
+test "a list gets the advice for its first mistyped part" {
+  expect parse("hang sheet a1; throw z; hint") fails Mistake.throw
+  expect parse("hang sheet a1; hint; throw z") fails Mistake.list
+  expect parse("pass; bark;") fails Mistake.unknown
+  expect parse("pass; threat bea hides unpeg, and then") fails Mistake.turn
+  expect parse("try throw z; pass") fails Mistake.throw
+}
+
+test "only turns go in a list" {
+  other = each(
+    "",
+    " ",
+    "next",
+    "hint",
+    "yard",
+    "help",
+    "?",
+    "quit",
+    "threat bea hides unpeg",
+    "try pass",
+    "foresee pass",
+    "weigh pass",
+  )
+  expect parse(each("{other};pass", "pass;{other};pass", "pass;{other}")) fails Mistake.list
+}
+
 test "no line crashes the parser" (line: Text) {
   _ = parse(line) catch _ {}
 }

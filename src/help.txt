@@ -20,6 +20,8 @@ Once a round, before your move, you may threaten someone who has a turn to come:
               unpeg     take down your garment that alone shelters one of theirs
 It fires by itself, once, even if it hurts you, and can set off other threats.
 A whole turn can go on one line: threat bea hides unpeg, and then hang sheet a1
+So can a list of turns, with semicolons between them: hang sheet a1; throw d
+It stops at a refused turn or the shake. If a part is mistyped, none is played.
 
 These cost no turn, and nor do hint, yard, help and quit:
   try TURN        see what a move, or a threat and a move, would set off

@@ -32,6 +32,17 @@ test "every line of a whole game is printed, in order, and then it exits" with s
   })
 }
 
+test "a list that outlasts the game is counted last of all, and it exits with 0" with scenarios {
+  round = "pass; pass; pass; pass\nnext\n"
+  with_game(() => {
+    result = run_command("--seed 7", input: "{round}{round}pass\npass\npass; pass; throw a\n")
+    expect result.exit_code == 0
+    expect result.stdout.ends_with(
+      "Bea wins, with the driest washing in the yard!\nTurns not played: 1.\n"
+    )
+  })
+}
+
 test "bytes that aren't text are refused, and the end of input ends the game" with scenarios {
   with_game(() => {
     result = run_command("", input: [0xff, 0x1b, '\n'])

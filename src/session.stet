@@ -172,12 +172,12 @@ fn Session.obey(edit self, command: commands.Command, edit out: List<Text>) {
   }
 
   match command {
-    :play(_) | :post(_) | :preview(_) | :foresee(_) | :weigh(_) | :hint if @round.is_over() =>
-      out.push("This round is over.")
-    :play(choice) => {
-      sequel = @after_turn(choice)
-      self = sequel.session
-      out.extend(sequel.lines)
+    :play(_) | :play_list(_) | :post(_) | :preview(_) | :foresee(_) | :weigh(_) | :hint
+      if @round.is_over() => out.push("This round is over.")
+    :play(choice) => @take_turn(choice, edit out)
+    :play_list(turns) => {
+      played = @play_list(turns, edit out)
+      if played < turns.size { out.push("Turns not played: {turns.size - played}.") }
     }
     :post(threat) => @post(threat, edit out)
     :preview(choice) => out.append(@preview(choice))
@@ -195,6 +195,29 @@ fn Session.obey(edit self, command: commands.Command, edit out: List<Text>) {
       @is_finished = true
     }
   }
+}
+
+// Plays the turns in order, until one is refused or the dog shakes. Returns how many were played.
+fn Session.play_list(edit self, turns: [Choice], edit out: List<Text>) -> Size {
+  for played, choice in turns {
+    if @round.is_over() { return played }
+    @take_turn(choice, edit out) catch problem {
+      out.push(match problem {
+        Refusal(refusal) => narration.tell_refusal(refusal)
+        PostRefusal(refusal) => narration.tell_post_refusal(refusal)
+      })
+
+      return played
+    }
+  }
+
+  turns.size
+}
+
+fn Session.take_turn(edit self, choice: Choice, edit out: List<Text>) {
+  sequel = @after_turn(choice)
+  self = sequel.session
+  out.extend(sequel.lines)
 }
 
 // Plays the turn on a copy, so a threat isn't left posted if its move is refused. A real turn and a

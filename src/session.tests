@@ -10,7 +10,7 @@ import ./referee { close_ending, next_rounds, played, result_of, standing, sure_
 import ./sketch { lane, peg, sketch }
 import ./spectator { announced_deed, follow }
 import ./threats { Condition, Penalty }
-import ./yard { Yard }
+import ./yard { Yard, all_pegs }
 
 fn started(seed: u64) -> Session {
   var ignored = List<Text>()
@@ -59,6 +59,7 @@ test "after the shake, the game waits for the player" {
     "try threat bea throws throw, and then pass",
     "foresee pass",
     "weigh pass",
+    "pass; pass",
   )
 
   expect session.respond(line) == ["This round is over.", "> Press Enter for the next round."]
@@ -725,4 +726,112 @@ test "there's no count of threats that were left out if there are none" {
       "none                -              -              no       0    0    0",
       "bea throws throw    -              -              yes      0    0    0",
     ]
+}
+
+const semicolon_advice: List<Text> = [
+  "Only turns go between semicolons, as in: hang sheet a1; throw d",
+]
+
+fn told_moves(reply: [Text]) -> List<Text> {
+  reply.filter(line => line.words().get(1) is some(verb) and is_move(verb))
+}
+
+test "a list prints each turn with its picture, and then one prompt" {
+  var session = seven(), apart = seven()
+  reply = session.respond(each("hang sheet a1; hang shirt c1", "HANG SHEET A1;hang shirt on c1"))
+  expect told_moves(reply) == [
+    "You hang a sheet on a1.",
+    "Bea hangs a sheet on a2.",
+    "Cal hangs a sheet on b1.",
+    "You hang a shirt on c1.",
+    "Bea hangs a shirt on b2.",
+    "Cal hangs a shirt on c2.",
+  ]
+
+  first = apart.respond("hang sheet a1")
+  expect reply == first[..first.size - 1] + apart.respond("hang shirt c1") and session == apart
+  expect reply[reply.size - 1].starts_with("> Your turn 3 of 4")
+}
+
+test "a turn in a list can post my threat" {
+  var session = seven()
+  reply = session.respond("threat bea hides unpeg, and then hang sheet a1; hang shirt c1")
+  expect reply[0].starts_with("You threaten Bea:") and reply[3].starts_with("!! Your threat fires")
+  expect told_moves(reply) == [
+    "You hang a sheet on a1.",
+    "Bea hangs a sheet on a2.",
+    "Cal hangs a sheet on a1.",
+    "You hang a shirt on c1.",
+    "Bea hangs a shirt on c2.",
+    "Cal hangs a shirt on a3.",
+  ]
+
+  expect reply[reply.size - 1].starts_with("> Your turn 3 of 4")
+  expect session.round.yard.all_dry_points() == [6, 10, 11]
+}
+
+test "a list stops at a refused turn, and those before it stand" {
+  var session = seven()
+  expect session.respond("hang sheet a1; hang shirt a2; pass").last_items(3) == [
+    "Something already hangs on a2.",
+    "Turns not played: 2.",
+    "> Your turn 2 of 4: threat, hang, move, unpeg, throw, pass, try, hint or help",
+  ]
+
+  expect session == seven(["hang sheet a1"])
+}
+
+test "a refused turn in a list does nothing, and posts no threat" {
+  var session = seven()
+  expect session.look("move a1 b1; pass")
+    == ["Nothing of yours hangs on a1.", "Turns not played: 2."]
+  reply = session.respond("hang sheet a1; threat bea hides throw, and then unpeg e3")
+  expect reply.last_items(3)[..2] == ["Nothing of yours hangs on e3.", "Turns not played: 1."]
+  expect session == seven(["hang sheet a1"]) and session.round.pledge(:you) == :unposted
+}
+
+test "a second threat in a list is refused" {
+  var session = seven()
+  reply = session.respond("threat bea hides unpeg, pass; threat cal hides throw, pass; pass")
+  expect reply.last_items(3)[..2]
+    == ["You've already posted your threat for this round.", "Turns not played: 2."]
+  expect session == seven(["threat bea hides unpeg, pass"])
+}
+
+test "a list with a mistyped part gets one line of advice, and changes nothing" {
+  expect seven().look("hang sheet a1; throw z; hint") == ["Name a lane from a to e, as in: throw d"]
+  line = each(
+    "pass; hint",
+    "pass; quit",
+    "threat bea hides unpeg; pass",
+    "foresee pass; pass",
+    "pass;",
+    "pass;; pass",
+    ";",
+  )
+  expect seven().look(line) == semicolon_advice
+}
+
+test "a list stops at the shake and keeps nothing for later, even at the end of the game" {
+  var session = seven(["pass", "pass", "pass", "pass"])
+  expect session.look("pass; pass") == ["This round is over."]
+  expect session.look("next; pass") == semicolon_advice
+  _ = session.respond("next")
+  expect session.respond("pass; pass; pass; pass; hang sheet e1").last_items(5) == [
+    "You score 0, for a total of 0.",
+    "Bea scores 13, for a total of 31.",
+    "Cal scores 16, for a total of 30.",
+    "Turns not played: 1.",
+    "> Press Enter for the next round.",
+  ]
+
+  opening = session.respond("next")
+  expect opening.has("=== Round 3 of 3 ===")
+  expect opening[opening.size - 1].starts_with("> Your turn 1 of 4")
+  expect not all_pegs.any(peg => session.round.yard.is_owned_by(peg, :you))
+
+  for _ in 0..2 { _ = session.respond("pass") }
+  expect session.respond("pass; pass; throw a").last_items(2)
+    == ["Bea wins, with the driest washing in the yard!", "Turns not played: 1."]
+  expect session.is_finished
 }
