@@ -21,7 +21,8 @@ Once a round, before your move, you may threaten someone who has a turn to come:
 It fires by itself, once, even if it hurts you, and can set off other threats.
 A whole turn can go on one line: threat bea hides unpeg, and then hang sheet a1
 So can a list of turns, with semicolons between them: hang sheet a1; throw d
-It stops at a refused turn or the shake. If a part is mistyped, none is played.
+It stops at the shake, at a refused turn, or before a move that would set off a
+threat posted since you typed it. If any part is mistyped, nothing is played.
 
 These cost no turn, and nor do hint, yard, help and quit:
   try TURN        see what a move, or a threat and a move, would set off

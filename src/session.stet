@@ -70,7 +70,7 @@ pub fn Session.respond(edit self, line: Str) -> List<Text> {
   }
 
   claim never uses Session.play except [Session.obey]
-  claim never uses Round.play except [Session.play, Session.preview, plan_turn]
+  claim never uses Round.play except [Session.play, Session.preview, sets_off_unseen, plan_turn]
 
   // A line that's mistyped or refused costs nothing.
   claim if commands.parse failed or Session.obey failed { self == old self }
@@ -197,11 +197,16 @@ fn Session.obey(edit self, command: commands.Command, edit out: List<Text>) {
   }
 }
 
-// Plays the turns in order, until one is refused or the dog shakes. Returns how many were played.
+// Plays the turns in order, until one is refused, the dog shakes, or the next would set off a
+// threat that the player couldn't have seen when they typed it. Returns how many were played.
 fn Session.play_list(edit self, turns: [Choice], edit out: List<Text>) -> Size {
+  seen = copy @round
   for played, choice in turns {
     if @round.is_over() { return played }
-    @take_turn(choice, edit out) catch problem {
+    {
+      if sets_off_unseen(@round, choice, seen) { return played }
+      @take_turn(choice, edit out)
+    } catch problem {
       out.push(match problem {
         Refusal(refusal) => narration.tell_refusal(refusal)
         PostRefusal(refusal) => narration.tell_post_refusal(refusal)
@@ -212,6 +217,15 @@ fn Session.play_list(edit self, turns: [Choice], edit out: List<Text>) -> Size {
   }
 
   turns.size
+}
+
+// Whether this turn's move, or a forced move after it, would fire a threat that a neighbor has
+// posted since the round was seen. It fails if the turn is refused.
+fn sets_off_unseen(round: Round, choice: Choice, seen: Round) -> Bool {
+  var trial = copy round
+  if choice.threat is some(threat) { trial.post(threat) }
+  deeds = trial.play(choice.move)
+  deeds[1..].any(forced => forced.actor != :you and seen.pledge(forced.actor) is :unposted)
 }
 
 fn Session.take_turn(edit self, choice: Choice, edit out: List<Text>) {

@@ -835,3 +835,62 @@ test "a list stops at the shake and keeps nothing for later, even at the end of 
     == ["Bea wins, with the driest washing in the yard!", "Turns not played: 1."]
   expect session.is_finished
 }
+
+// Checks that a list plays just its first few turns, as they would be played on lines of their own.
+fn Session.expect_list_plays(self, turns: [Str], count: Size) {
+  var listed = copy self, apart = copy self, expected = List<Text>()
+  for turn in turns[..count] {
+    reply = apart.respond(turn)
+    expected.extend(reply[..reply.size - 1])
+  }
+
+  if count < turns.size { expected.push("Turns not played: {turns.size - count}.") }
+  apart.prompt(edit expected)
+  expect listed.respond(turns.join("; ")) == expected and listed == apart
+}
+
+// After these, Cal threatens me: "If you throw the ball, I throw the ball at your washing."
+const until_cals_threat: List<Str> = ["hang sheet c3", "hang shirt d1"]
+
+test "a list stops before a move that would set off a threat posted since I typed it" {
+  turn = each("throw b", "threat bea hides unpeg, and then throw b")
+  seven().expect_list_plays(until_cals_threat + [turn, "pass"], 2)
+}
+
+test "once I've seen a threat, a list can set it off" {
+  session = seven(until_cals_threat)
+  session.expect_list_plays(["throw b", "pass"], 2)
+  expect session.look("foresee throw b")[2].starts_with("| !! Cal's threat fires")
+}
+
+test "a list plays on past a new threat that its moves don't set off" {
+  seven().expect_list_plays(until_cals_threat + ["hang sock e3", "pass"], 4)
+}
+
+test "a new threat is still unseen two turns later" {
+  started(22).expect_list_plays(["hang sheet d2", "hang shirt e1", "hang sock c3", "throw c"], 3)
+}
+
+test "a refused turn gets its refusal, even if its move would set off a new threat" {
+  var session = seven()
+  expect session.respond("{until_cals_threat.join(";")}; threat you hides unpeg, throw b")
+      .last_items(3)[..2]
+    == ["You can only threaten bea or cal.", "Turns not played: 1."]
+}
+
+test "an unseen threat counts if it would only be set off through a chain, even by way of mine" {
+  yard = sketch('e', ["a1 you sock", "b1 bea sock", "c1 cal sock", "d1 bea sock"])
+  var round = Round(yard, :cal)
+  round.post(Threat { target: :you, condition: :throws, penalty: :throw })
+  for _ in 0..2 { _ = round.play(:pass) }
+  seen = copy round
+  target = each(Neighbor.cal, Neighbor.you)
+  round.post(Threat { target, condition: :splashes, penalty: :throw })
+  for _ in 0..2 { _ = round.play(:pass) }
+
+  // My throw splashes nothing, but Cal's forced one soaks b1, and then my forced one soaks d1.
+  threat = Threat { target: :cal, condition: :throws, penalty: :throw }
+  expect sets_off_unseen(round, Choice { threat: none, move: :throw(4) }, seen) == (target is :cal)
+  expect sets_off_unseen(round, Choice { threat, move: :throw(4) }, seen)
+  expect not sets_off_unseen(round, Choice { threat, move: :throw(4) }, seen: round)
+}
