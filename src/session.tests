@@ -5,7 +5,7 @@ import ./commands { spell_move, spell_threat, spell_turn }
 import ./computer { Posting }
 import ./game { in_last_round }
 import ./lookahead
-import ./moves { legal_moves }
+import ./moves { after_move, legal_moves }
 import ./referee { close_ending, next_rounds, played, result_of, standing, sure_result }
 import ./sketch { lane, peg, sketch }
 import ./spectator { announced_deed, follow }
@@ -893,4 +893,68 @@ test "an unseen threat counts if it would only be set off through a chain, even 
   expect sets_off_unseen(round, Choice { threat: none, move: :throw(4) }, seen) == (target is :cal)
   expect sets_off_unseen(round, Choice { threat, move: :throw(4) }, seen)
   expect not sets_off_unseen(round, Choice { threat, move: :throw(4) }, seen: round)
+}
+
+// The neighbors whose threats fire from my move, before anyone else has a turn.
+fn set_off_by_me(reply: [Text]) -> List<Text> {
+  moved = reply.find_where(line => not line.starts_with("You threaten")) else panic("no move")
+  after = reply[moved + 1..]
+  chain = after[..after.find_where(line => not line.starts_with("!!")) else after.size]
+  chain.map(line => copy line.cut('\'').0.trim_prefix("!! "))
+}
+
+// What a list should print and do, worked out by typing each turn on a line of its own.
+fn Session.model_list(edit self, turns: [Text]) -> List<Text> {
+  var printed = List<Text>(), unseen = List<Text>(), left = turns.size
+  for turn in turns {
+    var next = copy self
+    reply = next.respond(turn)
+    if next == self {
+      printed.push(reply[0])
+      break
+    }
+
+    if set_off_by_me(reply).any(maker => unseen.has(maker)) { break }
+    unseen.append(
+      ["Bea", "Cal"]
+        .filter(who => reply.any(line => line.starts_with("{who} threatens")))
+        .map(who => copy who)
+    )
+    printed.append(reply.filter(line => not line.starts_with("> ")))
+    self = next
+    left -= 1
+    if reply.has("The dog plants his feet, and SHAKES!") { break }
+  }
+
+  if left > 0 { printed.push("Turns not played: {left}.") }
+  printed + if @is_finished { [] } else { @respond("yard").last_items(1) }
+}
+
+// Up to five turns, which are mostly legal when their time comes.
+fn random_list(edit rng: random.Rng, round: Round) -> List<Text> {
+  var trial = copy round.yard, turns = List<Text>()
+  for _ in 0..2 + rng.below(4) {
+    move = if rng.below(3) == 0 {
+      Move.throw(rng.below(5))
+    } else {
+      rng.choice(legal_moves(trial, :you)) else panic("passing is always legal")
+    }
+
+    threat = if rng.below(6) == 0 { rng.choice(lookahead.possible_threats(round)) } else { none }
+    turns.push(spell_turn(Choice { threat, move }))
+    trial = after_move(trial, :you, move)
+  }
+
+  turns
+}
+
+test "in a game played by lists, each does what its turns would on their own lines" (seed: u64) {
+  set_time_limit(120s)
+  var rng = random.new(seed), session = started(seed)
+  while not session.is_finished {
+    if session.round.is_over() { _ = session.respond("") }
+    turns = random_list(edit rng, session.round)
+    var model = copy session
+    expect session.respond(turns.join("; ")) == model.model_list(turns) and session == model
+  }
 }

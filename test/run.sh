@@ -28,6 +28,14 @@ printf '%s\n' pass pass pass pass next pass 'throw c' pass pass next 'throw d' '
   'weigh throw a' | (ulimit -t 6 && "$PROGRAM" --seed 1677) > weighed
 grep -q '^none ' weighed
 
+# A list is answered within a second, even one of 200,000 turns that reaches Cal's last.
+for round in 1 2 3; do
+  if [ "$round" = 3 ]; then yes 'pass;' | head -n 199996 | tr -d '\n'; fi
+  printf 'pass; pass; pass; pass\nnext\n'
+done > lists
+(ulimit -t 1 && "$PROGRAM" --seed 101 < lists) > listed
+test "$(tail -n 1 listed)" = 'Turns not played: 199996.'
+
 # A very long line is just a mistake.
 { head -c 20000000 /dev/zero | tr '\0' 'x'; printf '\nquit\n'; } | "$PROGRAM" > long
 grep -q "That isn't a command" long
