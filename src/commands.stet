@@ -35,11 +35,22 @@ pub table Mistake | advice: Str {
 const filler: List<Text> = ["at", "if", "on", "then", "to"]
 
 pub fn parse(line: Str) -> Command {
+  // A line with a semicolon is taken as a list of all its parts, or not at all.
+  claim if line.has(';') and succeeds { result is :play_list(turns) and turns == parse_list(line) }
+
   if line.has(';') { :play_list(parse_list(line)) } else { parse_command(line) }
 }
 
 // Each part is read as if it were on a line of its own, and has to be a turn.
 fn parse_list(line: Str) -> List<Choice> {
+  claim if succeeds {
+    parts = line.split(';').list()
+    result.size == parts.size
+      and every at, part in parts { parse_command(part) == :play(result[at]) }
+  }
+
+  claim if succeeds { parse_command never failed }
+
   var turns = List<Choice>()
   for part in line.split(';') {
     :play(choice) = parse_command(part) else fail Mistake.list

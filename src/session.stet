@@ -52,9 +52,14 @@ pub fn Session.respond(edit self, line: Str) -> List<Text> {
   // That comes before anyone makes another move, even a computer neighbor.
   claim before Session.play(session, _, lines) {
     every maker: Neighbor {
-      is_told(session.round, maker, lines) or is_old_news(old @round, session.round, maker)
+      is_told(session.round, maker, lines)
+        or is_told_in_earlier_turn(session.round, maker)
+        or is_old_news(old @round, session.round, maker)
     }
   }
+
+  // No move of the player's sets off a neighbor's threat that came after the line was typed.
+  claim before Session.play(session, move, _) { not is_ambushed(session.round, move, old @round) }
 
   // Each round is counted once, as it ends. Only the third round or quitting ends the game.
   claim is_tallied(old self, self)
@@ -95,10 +100,13 @@ fn Session.obey(edit self, command: commands.Command, edit out: List<Text>) {
 
   claim before Session.play(session, _, lines) {
     every maker: Neighbor {
-      is_told(session.round, maker, lines) or is_old_news(old @round, session.round, maker)
+      is_told(session.round, maker, lines)
+        or is_told_in_earlier_turn(session.round, maker)
+        or is_old_news(old @round, session.round, maker)
     }
   }
 
+  claim before Session.play(session, move, _) { not is_ambushed(session.round, move, old @round) }
   claim if (old self).awaits_player() { @awaits_player() }
   claim is_tallied(old self, self)
   claim @is_finished == (old @is_finished or command is :quit or ends_game(old self, self))
@@ -128,6 +136,7 @@ fn Session.obey(edit self, command: commands.Command, edit out: List<Text>) {
         and move == choice.move
         and session == (old self).armed(choice)
       or command == :weigh(move)
+      or command is :play_list(turns) and turns.any(choice => choice.move == move)
   }
 
   claim if succeeds
@@ -165,10 +174,20 @@ fn Session.obey(edit self, command: commands.Command, edit out: List<Text>) {
     }
   }
 
+  // The list that's played is the one that was typed, and nothing else is done for it.
+  claim if not (old @round).is_over() and command is :play_list(turns) {
+    any Session.play_list(_, given, _) returned played {
+      given == turns
+        and self == (old self).after_each(turns[..played])
+        and out.starts_with(old out + (old self).lines_of_each(turns[..played]))
+    }
+  }
+
   // Nothing else posts a threat in the player's name.
   claim if command is not :post(_) and posted(@round, :you) is not none {
     posted(@round, :you) == posted(old @round, :you)
       or command is :play(choice) and posted(@round, :you) == choice.threat
+      or command is :play_list(turns) and turns.any(choice => posted(@round, :you) == choice.threat)
   }
 
   match command {
@@ -200,8 +219,56 @@ fn Session.obey(edit self, command: commands.Command, edit out: List<Text>) {
 // Plays the turns in order, until one is refused, the dog shakes, or the next would set off a
 // threat that the player couldn't have seen when they typed it. Returns how many were played.
 fn Session.play_list(edit self, turns: [Choice], edit out: List<Text>) -> Size {
+  // The turns that are played do and print just what they would one at a time.
+  claim result <= turns.size and self == (old self).after_each(turns[..result])
+  claim out.starts_with(old out + (old self).lines_of_each(turns[..result]))
+
+  // It only stops early for one of the three reasons.
+  claim if result < turns.size and (old self).awaits_player() {
+    @round.is_over()
+      or is_refused(@round, turns[result])
+      or is_ambushed(@armed(turns[result]).round, turns[result].move, old @round)
+  }
+
+  // It never goes on after a refusal or the shake.
+  claim before Session.take_turn(session, _, _) {
+    Session.take_turn never failed and not session.round.is_over()
+  }
+
+  // What holds of one turn holds of them all together.
+  claim keeps_threats(old @round, @round) and tells_news(old @round, @round, old out, out)
+  claim is_tallied(old self, self)
+  claim @is_finished == (old @is_finished or ends_game(old self, self))
+  claim posted(@round, :you) == posted(old @round, :you)
+    or turns.any(choice => posted(@round, :you) == choice.threat)
+  claim before Session.play(session, move, _) { not is_ambushed(session.round, move, old @round) }
+  claim before Session.play(session, move, _) {
+    session.round.mover != :you or turns.any(choice => choice.move == move)
+  }
+
+  claim before Session.play(session, _, lines) {
+    every maker: Neighbor {
+      is_told(session.round, maker, lines)
+        or is_told_in_earlier_turn(session.round, maker)
+        or is_old_news(old @round, session.round, maker)
+    }
+  }
+
   seen = copy @round
   for played, choice in turns {
+    invariant self == (old self).after_each(turns[..played])
+    invariant out == old out + (old self).lines_of_each(turns[..played])
+    invariant if (old self).awaits_player() { @awaits_player() }
+    invariant keeps_threats(seen, @round) and tells_news(seen, @round, old out, out)
+    invariant every maker: Neighbor {
+      is_told_in_earlier_turn(@round, maker) or is_old_news(seen, @round, maker)
+    }
+
+    invariant is_tallied(old self, self)
+    invariant @is_finished == (old @is_finished or ends_game(old self, self))
+    invariant posted(@round, :you) == posted(seen, :you)
+      or turns.any(turn => posted(@round, :you) == turn.threat)
+
     if @round.is_over() { return played }
     {
       if sets_off_unseen(@round, choice, seen) { return played }
@@ -229,6 +296,8 @@ fn sets_off_unseen(round: Round, choice: Choice, seen: Round) -> Bool {
 }
 
 fn Session.take_turn(edit self, choice: Choice, edit out: List<Text>) {
+  claim posted(@round, :you) == posted(old @round, :you) or posted(@round, :you) == choice.threat
+
   sequel = @after_turn(choice)
   self = sequel.session
   out.extend(sequel.lines)
@@ -250,7 +319,10 @@ fn Session.after_turn(self, choice: Choice) -> Sequel {
   }
 
   claim before Session.play(trial, move, _) {
-    trial.round.mover != :you or move == choice.move and trial == @armed(choice)
+    trial.round.mover != :you
+      or move == choice.move
+        and (if choice.threat is some(threat) { @round.post_refusal(threat.target) is none })
+        and trial == @armed(choice)
   }
 
   claim before Session.play(trial, _, told) {
@@ -544,6 +616,34 @@ spec fn Session.armed(self, choice: Choice) -> Session {
   Session { ..self, round: after_posting(@round, threat) }
 }
 
+// The session once these turns have been played, each as it would be on a line of its own.
+spec fn Session.after_each(self, turns: [Choice]) -> Session {
+  last = turns.last() else return self
+  before = @after_each(turns[..turns.size - 1])
+  before.after_turn(last).session catch _ { before }
+}
+
+// All that those turns print, apart from the prompts.
+spec fn Session.lines_of_each(self, turns: [Choice]) -> [Text] {
+  last = turns.last() else return []
+  earlier = turns[..turns.size - 1]
+  sequel = @after_each(earlier).after_turn(last) catch _ { return @lines_of_each(earlier) }
+  @lines_of_each(earlier) + sequel.lines
+}
+
+// The player's move fires a neighbor's threat that wasn't armed in the round as they last saw it.
+spec fn is_ambushed(round: Round, move: Move, seen: Round) -> Bool {
+  round.mover == :you
+    and not round.is_over()
+    and is_legal(round.yard, :you, move)
+    and any maker: Neighbor {
+      maker != :you
+        and round.pledge(maker) is :armed(threat)
+        and after(round, move).pledge(maker) == :fired(threat)
+        and seen.pledge(maker) != :armed(threat)
+    }
+}
+
 spec fn is_refused(round: Round, choice: Choice) -> Bool {
   choice.threat is some(threat) and round.post_refusal(threat.target) is not none
     or not is_legal(round.yard, round.mover, choice.move)
@@ -583,6 +683,11 @@ spec fn posted(round: Round, maker: Neighbor) -> Threat? {
 // Any threat that this neighbor has posted in the round is announced in these lines.
 spec fn is_told(round: Round, maker: Neighbor, lines: [Text]) -> Bool {
   if posted(round, maker) is some(threat) { lines.has(tell_posting(maker, threat)) }
+}
+
+// An earlier turn of the same list has already put the announcement in the reply.
+spec fn is_told_in_earlier_turn(round: Round, maker: Neighbor) -> Bool {
+  any Session.take_turn(_, _, reply) returned _ { is_told(round, maker, reply) }
 }
 
 // The threat was there already. One that's posted again in a new round is news again.
