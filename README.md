@@ -32,10 +32,18 @@ line. Everyone has four turns a round, and the best total after three rounds win
 | `pass` | do nothing this turn |
 | `threat bea uncovers throw` | post your threat, and then still make your move |
 | `threat bea uncovers throw, and then throw d` | do both, or neither if one is refused. The comma and "and then" are optional |
+| `hang sheet a1; hang shirt c1; pass` | play a list of turns, in order |
 | `try throw d` | see what a move, or a threat and a move, would set off |
 | `foresee throw d` | see all that such a turn would print, with Bea's and Cal's real replies. Each line is marked with a bar |
 | `weigh throw d` | compare that move under each threat that you may post, and under none |
 | `hint`, `yard`, `help`, `quit` | get advice, see the yard again, read the rules, or leave |
+
+Each part of a list is a move, or a threat and a move. Bea and Cal take their turns in between, and
+there's one prompt, at the end. If any part is mistyped, empty or not a turn, nothing is played.
+Otherwise the list goes on until a turn is refused or the dog shakes. It also stops before a move that
+would set off a threat that Bea or Cal has posted since you typed it, so that you see the threat
+first. If you still want that move, type it again. The turns that were played stand, and the rest are
+dropped and counted, as in "Turns not played: 2."
 
 A threat names a neighbor who has a turn to come, a condition and a penalty.
 
@@ -98,13 +106,20 @@ Proved, for every yard, move and line that's typed:
   only tested.
 - A move is accepted just when the table above allows it, and changes just the pegs that it names.
   No move loses or doubles a garment, or touches another neighbor's.
-- A command that's mistyped or refused changes nothing, and nor does `try`, `foresee`, `weigh`,
-  `hint`, `yard` or `help`. The move or threat that you choose is the one that's made. You're never
-  asked to move for a neighbor, and the computer never moves or threatens for you. Which command a
-  line stands for is only tested.
+- A command or a turn that's mistyped or refused changes nothing, and nor does `try`, `foresee`,
+  `weigh`, `hint`, `yard` or `help`. The move or threat that you choose is the one that's made. You're
+  never asked to move for a neighbor, and the computer never moves or threatens for you. Which command
+  a line stands for is only tested.
 - A turn on one line is refused just when its threat or its move would be, and then neither is done.
   Otherwise both are. That it prints what the two commands would, and which refusal comes first, are
   only tested.
+- The turns that are played from a list are its first ones, in order, and each does and prints just
+  what it would on a line of its own, apart from the prompt. A list stops at a refused turn or the
+  shake. The only other time that it stops early is before a move that would set off a neighbor's
+  threat that was posted after you typed it, and no such move is ever made. The lines that give the
+  refusal and count the turns not played are only tested.
+- A list with a part that's mistyped, or isn't a turn, changes nothing. Which advice it gets is only
+  tested.
 - `foresee` is given just the lines that playing that turn would print. Marking them is only tested.
 - Each row of `weigh` has the moves, the firing and the dry points that playing that turn would
   bring. There's a row for `none`, and for just those of your threats that would differ from it. The
@@ -126,5 +141,5 @@ runs, and it stops if one is wrong.
 The deal, the drawing, the sentences, the exit codes, the speed and how well the computer chooses
 before the last three turns are only tested. One test replays whole games from what they print, and
 checks the threats, moves, firings, pictures, scores and prompts against its replay. The conditions,
-the penalties, the scores, the last three turns and `weigh`'s table are also tested against separate
-models.
+the penalties, the scores, the last three turns, lists of turns and `weigh`'s table are also tested
+against separate models.
