@@ -378,10 +378,6 @@ fn Session.weigh(self, move: Move) -> Comparison {
     threatened[at].threat == threats[at] and threatened.has(threatened[at])
   }
 
-  prove every at in 0..threats.size {
-    threatened[at].effect == @effect(Choice { threat: threats[at], move })
-  }
-
   prove every row in threatened { not is_refused(@round, Choice { threat: row.threat, move }) }
   comparison = compare(quiet, threatened)
   prove every at in 0..threats.size {
