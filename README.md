@@ -85,61 +85,74 @@ never gambles away a result that he can make sure of, and beyond that he guesses
 
 ## What's proved, and what's tested
 
-Proved, for every yard, move and line that's typed:
+The rules below are proved for every yard, move and command. Two things are only tested for all of
+them: which command a typed line stands for, and the wording and layout of what's printed. The proofs
+also don't rule out a crash. Sums, indexes and the program's own assumptions are checked as it runs,
+and it stops if one is wrong.
 
-- An armed threat fires if and only if the move, or a forced move after it, meets its condition as
-  the table above gives it. Passing sets off nothing.
+Threats:
+
+- An armed threat fires just when its target meets the condition in the table above, by a chosen move
+  or a forced one. Passing sets off nothing.
 - A threat that fires forces its penalty, which is always a legal move. It's aimed at the target's
   best garment that it can reach, and it only does nothing if there's none.
-- A threat fires at most once, and a chain ends after three at the most. Threats fire in the order
+- A threat fires at most once, so a chain ends after three at the most. Threats fire in the order
   that they were set off, and in turn order from the offender if one move set off two.
 - Only a threat that was posted before a move can fire from it. It can't be taken back, replaced or
   posted again in that round.
-- Each threat is announced, just as it was posted, before anyone makes another move. The reply to
-  each of your lines is written out in full before the next is read. That the announcement's words
-  mean the right thing, that a reply keeps its lines in the order of play, and that the game's
-  opening lines are printed, are only tested.
-- The spray soaks the first garment in each lane that it covers, and nothing else.
-- Each neighbor scores their own dry garments, by the amounts above. That's added to their total
-  once, as the round ends, and nothing else changes a total. Unless you quit, the game ends with the
-  third shake, which names those with the best total. The wording of the scores and the result is
-  only tested.
+- Each threat is announced before anyone makes another move, and each reply is printed in full before
+  your next line is read. That the game's opening lines are printed, and that a reply's lines come in
+  the order of play, are only tested.
+
+Moves and scores:
+
 - A move is accepted just when the table above allows it, and changes just the pegs that it names.
   No move loses or doubles a garment, or touches another neighbor's.
-- A command or a turn that's mistyped or refused changes nothing, and nor does `try`, `foresee`,
-  `weigh`, `hint`, `yard` or `help`. The move or threat that you choose is the one that's made. You're
-  never asked to move for a neighbor, and the computer never moves or threatens for you. Which command
-  a line stands for is only tested.
-- A turn on one line is refused just when its threat or its move would be, and then neither is done.
-  Otherwise both are. That it prints what the two commands would, and which refusal comes first, are
-  only tested.
-- The turns that are played from a list are its first ones, in order, and each does and prints just
-  what it would on a line of its own, apart from the prompt. A list stops at a refused turn or the
-  shake. The only other time that it stops early is before a move that would set off a neighbor's
-  threat that was posted after you typed it, and no such move is ever made. The lines that give the
-  refusal and count the turns not played are only tested.
-- A list with a part that's mistyped, or isn't a turn, changes nothing. Which advice it gets is only
+- The spray soaks the first garment in each lane that it covers, and nothing else.
+- Each neighbor scores their own dry garments, by the amounts above. That's added to their total
+  once, as the round ends, and nothing else changes a total.
+- Unless you leave early, the game ends with the third shake, and those with the best total win.
+
+Your turns:
+
+- The move or threat that you choose is the one that's made. You're never asked to move for a
+  neighbor, and the computer never moves or threatens for you.
+- A command or a turn that's mistyped or refused changes nothing. Nor does a list with a part that's
+  mistyped or isn't a turn. Which advice or refusal you get is only tested.
+- A threat and a move on one line are both done, unless either would be refused, and then neither is.
+  That they print what the two commands would is only tested.
+- A list's turns are played in order. Each that's played does and prints just what it would on a line
+  of its own, apart from the prompt.
+- No move in a list sets off a neighbor's threat that was posted after you typed it.
+- A list only stops early before such a move, at a refused turn or at the shake, and it never goes
+  past the shake. That it always stops at a refused turn, and doesn't skip it and go on, is only
+  tested. So is the count of turns not played.
+
+Looking ahead:
+
+- `try`, `foresee`, `weigh`, `hint`, `yard` and `help` change nothing. What `try` shows is only
   tested.
-- `foresee` is given just the lines that playing that turn would print. Marking them is only tested.
+- `foresee` shows just the lines that playing that turn would print, before it marks them with a bar.
 - Each row of `weigh` has the moves, the firing and the dry points that playing that turn would
   bring. There's a row for `none`, and for just those of your threats that would differ from it. The
-  best is first, by the game's real result and then by your lead. The order of equal rows, the
-  count of those left out and the drawing of the table are only tested.
-- A computer neighbor only plans a legal move and a threat that it may post. They're also checked as
-  yours are, on every turn. It posts and plays just what it planned.
+  best is first, by the game's real result and then by your lead. The order of equal rows and the
+  count of those left out are only tested.
+
+The computer, where a "result" is an outright win, a shared one or neither:
+
+- Bea and Cal only plan legal moves and threats, and post and play just what they planned. Their
+  turns are also checked as yours are.
 - Bea's last move of the game has the best result for her of all her legal moves.
-- The choice behind your last hint has the best result for you against the reply that Bea then
-  makes, of all that you may post and play. That the hint prints that choice, and truly says what
-  she will do, is only tested.
-- If any choice on Cal's last turn makes sure of a win or a share, whatever you and Bea then post
-  and play, so does the one that he makes. What he foresees beyond that is only tested, and so is
-  the measure of the lead that decides between equal results.
+- On your last turn of the game, the computer's search finds the choice with the best result for you
+  against Bea's real reply. That `hint` runs this search on the real game, prints that choice and
+  truly says what she will do is only tested.
+- If Cal can make sure of a win or a share on his last turn, whatever you and Bea then do, he does.
+  What he foresees beyond that is only tested.
 
-The proofs don't rule out a crash. Sums, indexes and the program's own assumptions are checked as it
-runs, and it stops if one is wrong.
+Also only tested are the deal, who starts each round (and so whose the last three turns are), the exit
+codes, the speed, how well the computer chooses before the last three turns, and how it chooses
+between equal results.
 
-The deal, the drawing, the sentences, the exit codes, the speed and how well the computer chooses
-before the last three turns are only tested. One test replays whole games from what they print, and
-checks the threats, moves, firings, pictures, scores and prompts against its replay. The conditions,
-the penalties, the scores, the last three turns, lists of turns and `weigh`'s table are also tested
-against separate models.
+One test replays whole games from what they print, and checks the threats, moves, firings, pictures,
+scores and prompts against its replay. The conditions, the penalties, the scores, the last three
+turns, lists of turns and `weigh`'s table are also tested against separate models.
