@@ -477,6 +477,34 @@ test "once I've posted my threat, a turn with another is refused whole" {
     == ["You've already posted your threat for this round."]
 }
 
+const unfinished_advice: List<Text> = [
+  "Name a move after the threat, as in: threat bea hides throw, and then pass",
+]
+
+test "a turn that stops short after an ignored word gets advice, and doesn't post its threat" {
+  line = each(
+    "threat bea hides throw then",
+    "THREAT BEA HIDES THROW THEN  ",
+    "threat if bea hides then throw then",
+    "threat bea hides throw at",
+    "threat you hides throw then",
+    "pass; threat bea hides throw then",
+  )
+
+  expect seven().look(line) == unfinished_advice
+  expect seven(["pass", "pass", "pass", "pass"]).look(line) == unfinished_advice
+}
+
+test "those words are still ignored everywhere else" {
+  var session = seven()
+  reply = session.respond("threat if bea hides then throw")
+  expect reply[0].starts_with("You threaten Bea:") and reply[1].starts_with("> Your turn 1 of 4")
+  expect seven(["threat bea hides throw then pass"]) == seven(["threat bea hides throw", "pass"])
+  expect seven(["hang sheet a1 then"]).round.yard.is_owned_by(peg("a1"), :you)
+  expect seven().look("try threat bea hides throw then")
+    == ["Name a move to try, as in: try throw d"]
+}
+
 test "trying a whole turn posts my threat first, and it can fire" {
   expect seven(until_second_round).look("try threat cal splashes throw, and then move b1 e1") == [
     "If you did that:",
