@@ -61,6 +61,13 @@ fn parse_list(line: Str) -> List<Choice> {
 }
 
 fn parse_command(line: Str) -> Command {
+  // A threat is only posted without a move if nothing at all was typed after its penalty.
+  claim if succeeds and result is :post(threat) {
+    text = line.lower_ascii()
+    typed = text.words().list()
+    typed.find(threat.penalty.name) == typed.size - 1
+  }
+
   lowered = line.lower_ascii()
   words = words_of(lowered)
   match words {

@@ -30,6 +30,51 @@ test "a mistake in either half of a turn is explained" {
   expect parse(each("and pass", "pass,", "pass, and then pass")) fails Mistake.unknown
 }
 
+// The words that NOTES.md says are ignored.
+const small_words: List<Text> = ["at", "if", "on", "then", "to"]
+
+type SmallWord = Int where 0 <= it < 5
+
+// Something that might be typed after a threat.
+type Addition = small(SmallWord) | comma | joiner | junk | move(Move)
+
+fn spell_addition(addition: Addition) -> Text {
+  match addition {
+    :small(at) => " {small_words[at]}"
+    :comma => ","
+    :joiner => " and"
+    :junk => " bark"
+    :move(move) => " {spell_move(move)}"
+  }
+}
+
+test "a line that goes on past its threat is a whole turn, or else is mistyped" (
+  threat: Threat,
+  first: Addition,
+  rest: List<Addition>,
+) {
+  // Enter may be pressed too soon after any word.
+  var line = spell_threat(threat), moves = List<Move>()
+  for addition in [first] + rest {
+    line.add(spell_addition(addition))
+    if addition is :move(move) { moves.push(move) }
+    for typed in [line, "{line} \t", line.upper_ascii(), "pass; {line}", "{line}; pass"] {
+      if moves.is_empty() { expect parse(typed) fails Mistake.turn }
+      command = parse(typed) catch _ { continue }
+      turn = Choice { threat, move: moves[0] }
+      expect command == :play(turn) or command is :play_list(turns) and turns.has(turn)
+    }
+  }
+}
+
+test "a small word is ignored anywhere but at the end of a threat with no move" (choice: Choice) {
+  small = each(small_words)
+  turn = spell_turn(choice).replace(" ", " {small} ")
+  expect parse("{small} {turn} {small}") == :play(choice)
+  threat = choice.threat else return
+  expect parse("{small} {spell_threat(threat).replace(" ", " {small} ")} ") == :post(threat)
+}
+
 test "each word that isn't a move stands for its own command" {
   (line, command) = each(
     ("hint", Command.hint),
