@@ -21,6 +21,7 @@ Should a list of turns play on into a threat that I haven't seen? The ticket for
 13. A turn on one line is done whole, or not at all.
 14. A turn that's played from a list does just what it would on a line of its own.
 15. A list with a mistyped part changes nothing.
+16. A line that goes on past its threat never posts that threat without also making a move.
 
 ## Other rules that a player would notice
 
@@ -41,7 +42,7 @@ Should a list of turns play on into a threat that I haven't seen? The ticket for
 - Of equally good choices, a neighbor or a hint takes one that posts no threat.
 - A tie for the highest total is a shared win.
 - After a shake, the game waits for an empty line or `next`.
-- Commands ignore case, and the words at, if, on, then and to. A comma and the word "and" are only allowed between a threat and its move. A threat that's followed by either, but by no move, isn't posted.
+- Commands ignore case, and the words at, if, on, then and to. A comma and the word "and" are only allowed between a threat and its move. A threat whose penalty is followed by anything, even an ignored word, but by no move is mistyped, and isn't posted.
 - A mistyped line gets one line of advice, even between rounds or if its other half would be refused. So does a look ahead with no move, or `weigh` with a threat. If both halves of a turn would be refused, I'm told about the threat.
 - In a list, a part that would get advice on a line of its own gets that advice, even a look ahead such as `try throw z`. Only a well-typed command that isn't a turn, or an empty part, gets the advice about semicolons.
 - A list stops for an unseen threat even if my move would only set it off through a chain. That turn isn't played at all, so a threat of mine in it isn't posted. It's counted, and no other line is added, since the new threat is already shown above the count.

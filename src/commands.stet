@@ -80,13 +80,22 @@ fn parse_command(line: Str) -> Command {
     ["yard"] => :show_yard
     ["help"] | ["?"] => :help
     ["quit"] => :quit
-    ["threat", ..] if parse_threat(words[1..]) is some(threat) => :post(threat)
+    ["threat", ..] if parse_lone_threat(lowered) is some(threat) => :post(threat)
     ["threat", ..] => :play(parse_turn(words) catch :unknown { fail Mistake.turn })
     else => :play(parse_turn(words))
   }
 }
 
 fn words_of(text: Str) -> List<Str> { text.words().filter(word => not filler.has(word)) }
+
+// A threat with no move. Even filler after its penalty shows that a move was meant to follow.
+fn parse_lone_threat(text: Str) -> Threat? {
+  typed = text.words().list()
+  penalty = try typed.last()
+  earlier = typed[..typed.size - 1].filter(word => not filler.has(word))
+  ["threat", target, condition] = earlier else return none
+  parse_threat([target, condition, penalty])
+}
 
 // A move, or a threat and a move. Between those there may be a comma, and then the word "and".
 fn parse_turn(words: [Str]) -> Choice {
