@@ -864,7 +864,11 @@ test "a list stops at the shake and keeps nothing for later, even at the end of 
   expect session.is_finished
 }
 
-// Checks that a list plays just its first few turns, as they would be played on lines of their own.
+const new_threat_reason: Str =
+  "Your next turn would set off a new threat. Type it again if you still want it."
+
+// Checks that a list plays just its first few turns, as they would be played on lines of their own,
+// and that if it stops early it's for a new threat.
 fn Session.expect_list_plays(self, turns: [Str], count: Size) {
   var listed = copy self, apart = copy self, expected = List<Text>()
   for turn in turns[..count] {
@@ -872,7 +876,10 @@ fn Session.expect_list_plays(self, turns: [Str], count: Size) {
     expected.extend(reply[..reply.size - 1])
   }
 
-  if count < turns.size { expected.push("Turns not played: {turns.size - count}.") }
+  if count < turns.size {
+    expected.append([new_threat_reason, "Turns not played: {turns.size - count}."])
+  }
+
   apart.prompt(edit expected)
   expect listed.respond(turns.join("; ")) == expected and listed == apart
 }
@@ -883,6 +890,47 @@ const until_cals_threat: List<Str> = ["hang sheet c3", "hang shirt d1"]
 test "a list stops before a move that would set off a threat posted since I typed it" {
   turn = each("throw b", "threat bea hides unpeg, and then throw b")
   seven().expect_list_plays(until_cals_threat + [turn, "pass"], 2)
+}
+
+test "a list that stops for a new threat says so, and I can then type the turn again" {
+  (rest, count) = each(("throw b", 1), ("threat bea hides throw, and then throw b; pass", 2))
+  var session = seven()
+  expect session.respond("hang sheet c3; hang shirt d1; {rest}").last_items(4) == [
+    "Cal to you: \"If you throw the ball, I throw the ball at your washing.\"",
+    new_threat_reason,
+    "Turns not played: {count}.",
+    "> Your turn 3 of 4: threat, hang, move, unpeg, throw, pass, try, hint or help",
+  ]
+
+  expect session.round.pledge(:you) == :unposted
+  reply = session.respond("throw b")
+  expect reply[0].starts_with("You throw") and reply[1].starts_with("!! Cal's threat fires")
+}
+
+test "it says so too if the new threat would only be set off through a chain" {
+  var session = started(256)
+  _ = session.respond("hang shirt a1; hang sheet e1")
+  expect session.respond("hang shirt c3; unpeg a1").last_items(4) == [
+    "Cal to Bea: \"If you splash my washing, I throw the ball at your washing.\"",
+    new_threat_reason,
+    "Turns not played: 1.",
+    "> Your turn 4 of 4: threat, hang, move, unpeg, throw, pass, try, hint or help",
+  ]
+}
+
+test "a list that's played out, or stops at a refusal or the shake, doesn't blame a new threat" {
+  (line, ending) = each(
+    ("hang sheet c3; hang shirt d1; hang sock e3", "\n> Your turn 4 of 4"),
+    (
+      "hang sheet c3; hang shirt d1; threat you hides throw, and then throw b",
+      "\nYou can only threaten bea or cal.\nTurns not played: 1.\n> Your turn 3 of 4",
+    ),
+    ("pass; pass; pass; pass; pass", "for a total of 14.\nTurns not played: 1.\n> Press Enter"),
+  )
+
+  var session = seven()
+  reply = session.respond(line)
+  expect reply.join("\n").contains(ending) and not reply.has(new_threat_reason)
 }
 
 test "once I've seen a threat, a list can set it off" {
