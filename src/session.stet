@@ -14,6 +14,10 @@ import ./weighing { Comparison, Effect, Replies, Row, compare, effect_of, is_bes
 import ./yard { Neighbor }
 
 const help: Str = embed "help.txt"
+const shake_notice: Str = "The dog plants his feet, and SHAKES!"
+
+const new_threat_notice: Str =
+  "Your next turn would set off a new threat. Type it again if you still want it."
 
 pub type Session { game: Game, round: Round, pub readonly is_finished: Bool = false }
   // A round is only replaced once it's over, so starting again can't take a threat back.
@@ -76,6 +80,9 @@ pub fn Session.respond(edit self, line: Str) -> List<Text> {
 
   claim never uses Session.play except [Session.obey]
   claim never uses Round.play except [Session.play, Session.preview, sets_off_unseen, plan_turn]
+
+  // All that the command has to say is in the reply.
+  claim every Session.obey(_, _, lines) returned _ { result.starts_with(lines) }
 
   // A line that's mistyped or refused costs nothing.
   claim if commands.parse failed or Session.obey failed { self == old self }
@@ -179,9 +186,13 @@ fn Session.obey(edit self, command: commands.Command, edit out: List<Text>) {
     any Session.play_list(_, given, _) returned played {
       given == turns
         and self == (old self).after_each(turns[..played])
-        and out.starts_with(old out + (old self).lines_of_each(turns[..played]))
+        and out.starts_with(
+          old out + (old self).lines_of_each(turns[..played]) + why_stopped(@round, turns[played..])
+        )
     }
   }
+
+  claim if command is :play_list(_) and ends_round(old self, self) { out.has(shake_notice) }
 
   // Nothing else posts a threat in the player's name.
   claim if command is not :post(_) and posted(@round, :you) is not none {
@@ -219,9 +230,12 @@ fn Session.obey(edit self, command: commands.Command, edit out: List<Text>) {
 // Plays the turns in order, until one is refused, the dog shakes, or the next would set off a
 // threat that the player couldn't have seen when they typed it. Returns how many were played.
 fn Session.play_list(edit self, turns: [Choice], edit out: List<Text>) -> Size {
-  // The turns that are played do and print just what they would one at a time.
+  // The turns that are played do and print just what they would one at a time. If any are left, the
+  // player is shown why: by the shake, or else by one more line.
   claim result <= turns.size and self == (old self).after_each(turns[..result])
-  claim out.starts_with(old out + (old self).lines_of_each(turns[..result]))
+  claim out
+    == old out + (old self).lines_of_each(turns[..result]) + why_stopped(@round, turns[result..])
+  claim if ends_round(old self, self) { out.has(shake_notice) }
 
   // It only stops early for one of the three reasons.
   claim if result < turns.size and (old self).awaits_player() {
@@ -258,6 +272,7 @@ fn Session.play_list(edit self, turns: [Choice], edit out: List<Text>) -> Size {
   for played, choice in turns {
     invariant self == (old self).after_each(turns[..played])
     invariant out == old out + (old self).lines_of_each(turns[..played])
+    invariant if ends_round(old self, self) { out.has(shake_notice) }
     invariant if (old self).awaits_player() { @awaits_player() }
     invariant keeps_threats(seen, @round) and tells_news(seen, @round, old out, out)
     invariant every maker: Neighbor {
@@ -297,6 +312,7 @@ fn sets_off_unseen(round: Round, choice: Choice, seen: Round) -> Bool {
 
 fn Session.take_turn(edit self, choice: Choice, edit out: List<Text>) {
   claim posted(@round, :you) == posted(old @round, :you) or posted(@round, :you) == choice.threat
+  claim tells_news(old @round, @round, old out, out)
 
   sequel = @after_turn(choice)
   self = sequel.session
@@ -507,6 +523,7 @@ fn Session.let_neighbors_play(edit self, edit out: List<Text>) -> Replies {
   claim @awaits_player()
   claim if @round.is_over() { is_counted(@round, old @game, @game) } else { @game == old @game }
   claim @is_finished == (old @is_finished or @round.is_over() and @game.rounds_played >= 3)
+  claim if @round.is_over() { out.has(shake_notice) }
 
   // It never moves or threatens for the player.
   claim posted(@round, :you) == posted(old @round, :you)
@@ -581,7 +598,7 @@ fn Session.shake(edit self, edit out: List<Text>) {
 
   @game.shake(@round)
   out.push("")
-  out.push("The dog plants his feet, and SHAKES!")
+  out.push(shake_notice)
   @show_yard(edit out)
   if @game.next_round() is none {
     out.push("")
@@ -625,6 +642,21 @@ spec fn Session.lines_of_each(self, turns: [Choice]) -> [Text] {
   earlier = turns[..turns.size - 1]
   sequel = @after_each(earlier).after_turn(last) catch _ { return @lines_of_each(earlier) }
   @lines_of_each(earlier) + sequel.lines
+}
+
+// What a list has to add when it leaves these turns unplayed. The shake speaks for itself, and a
+// refusal comes before any threat that the turn would have set off.
+spec fn why_stopped(round: Round, unplayed: [Choice]) -> [Text] {
+  next = unplayed.first() else return []
+  if round.is_over() {
+    []
+  } else if next.threat is some(threat) and round.post_refusal(threat.target) is some(reason) {
+    [narration.tell_post_refusal(reason)]
+  } else if moves.refusal(round.yard, round.mover, next.move) is some(reason) {
+    [narration.tell_refusal(reason)]
+  } else {
+    [new_threat_notice]
+  }
 }
 
 // The player's move fires a neighbor's threat that wasn't armed in the round as they last saw it.

@@ -990,7 +990,11 @@ fn Session.model_list(edit self, turns: [Text]) -> List<Text> {
       break
     }
 
-    if set_off_by_me(reply).any(maker => unseen.has(maker)) { break }
+    if set_off_by_me(reply).any(maker => unseen.has(maker)) {
+      printed.push(new_threat_reason)
+      break
+    }
+
     unseen.append(
       ["Bea", "Cal"]
         .filter(who => reply.any(line => line.starts_with("{who} threatens")))
