@@ -2,7 +2,7 @@
 
 ## Open questions about the spec
 
-Should a list of turns play on into a threat that I haven't seen? The ticket for lists stops one only at a refusal or the shake. But Bea or Cal may post a threat partway through, when my later moves are already typed, and rule 3 and SPEC.md say that I see it first. With `--seed 7`, `hang sheet c3; hang shirt d1; throw b` would walk into one of Cal's. Rule 3 is kept, so a list also stops before a move that would set off such a threat. It plays on past a new threat that its moves don't set off.
+None.
 
 ## Rules that must always hold
 
@@ -22,6 +22,7 @@ Should a list of turns play on into a threat that I haven't seen? The ticket for
 14. A turn that's played from a list does just what it would on a line of its own.
 15. A list with a mistyped part changes nothing.
 16. A line that goes on past its threat never posts that threat without also making a move.
+17. A list that stops early always shows why: a refusal, the shake or a new threat.
 
 ## Other rules that a player would notice
 
@@ -45,7 +46,7 @@ Should a list of turns play on into a threat that I haven't seen? The ticket for
 - Commands ignore case, and the words at, if, on, then and to. A comma and the word "and" are only allowed between a threat and its move. A threat whose penalty is followed by anything, even an ignored word, but by no move is mistyped, and isn't posted.
 - A mistyped line gets one line of advice, even between rounds or if its other half would be refused. So does a look ahead with no move, or `weigh` with a threat. If both halves of a turn would be refused, I'm told about the threat.
 - In a list, a part that would get advice on a line of its own gets that advice, even a look ahead such as `try throw z`. Only a well-typed command that isn't a turn, or an empty part, gets the advice about semicolons.
-- A list stops for an unseen threat even if my move would only set it off through a chain. That turn isn't played at all, so a threat of mine in it isn't posted. It's counted, and no other line is added, since the new threat is already shown above the count.
+- A list stops for an unseen threat even if my move would only set it off through a chain. That turn isn't played at all, so a threat of mine in it isn't posted. It's counted, and the line that says why comes just before the count. A turn that's refused gets only its refusal and the count, whatever it would have set off.
 - `weigh` is refused if I've posted my threat, or else if nobody is left to threaten, or else if the move is illegal. `foresee` still works in the first two cases.
 - Between rounds, a turn, a list of turns or a look ahead only says "This round is over." No look ahead goes past the shake.
 - `weigh` ranks by my lead in dry points over the average of the other two. On my last turn of the game, an outright win and then a shared one come before that. Among equals, `none` is first, then Bea is before Cal, and then conditions and penalties go in the help's order.

@@ -42,8 +42,8 @@ Each part of a list is a move, or a threat and a move. Bea and Cal take their tu
 there's one prompt, at the end. If any part is mistyped, empty or not a turn, nothing is played.
 Otherwise the list goes on until a turn is refused or the dog shakes. It also stops before a move that
 would set off a threat that Bea or Cal has posted since you typed it, so that you see the threat
-first. If you still want that move, type it again. The turns that were played stand, and the rest are
-dropped and counted, as in "Turns not played: 2."
+first. It then says "Your next turn would set off a new threat. Type it again if you still want it."
+The turns that were played stand, and the rest are dropped and counted, as in "Turns not played: 2."
 
 A threat names a neighbor who has a turn to come, a condition and a penalty.
 

@@ -286,7 +286,11 @@ fn Session.play_list(edit self, turns: [Choice], edit out: List<Text>) -> Size {
 
     if @round.is_over() { return played }
     {
-      if sets_off_unseen(@round, choice, seen) { return played }
+      if sets_off_unseen(@round, choice, seen) {
+        out.push(new_threat_notice)
+        return played
+      }
+
       @take_turn(choice, edit out)
     } catch problem {
       out.push(match problem {
