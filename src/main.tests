@@ -1,4 +1,5 @@
 // These tests run the real main on a simulated machine.
+import unicode
 import server/scenarios { becomes_true, run_command, start_command }
 
 fn with_game(scene: fn()) { scenarios.run(main, autostart: false, scene) }
@@ -66,3 +67,37 @@ test "a bad option is reported before the game starts" with scenarios {
     expect result.exit_code == 2 and result.stdout == ""
   })
 }
+
+fn expect_fits(printed: Str) {
+  for line in printed.lines() { expect unicode.display_width(line) <= 80 }
+}
+
+test "the usage fits 80 columns, and says what the game is and where the rules are" with scenarios {
+  with_game(() => {
+    result = run_command(each("--help", "-h"))
+    expect result.exit_code == 0 and result.stdout.contains("--seed")
+    expect result.stdout.contains("binding threats") and result.stdout.contains("Type help")
+    expect_fits(result.stdout)
+  })
+}
+
+test "a long complaint about an option fits 80 columns, and loses nothing" with scenarios {
+  name = "--{"x".repeat(100)}"
+  (arguments, complaint) = each(
+    ("-seed", "--seed needs two dashes (or write each letter as a separate option)"),
+    (
+      "--seed -x",
+      "--seed needs a value after it, and a value that starts with a dash has to be joined to it",
+    ),
+    (name[..], "unknown option \"{name}\""),
+  )
+
+  with_game(() => {
+    result = run_command(arguments)
+    expect result.exit_code == 2 and result.stdout == ""
+    expect_fits(result.stderr)
+    expect without_spaces(result.stderr) == without_spaces("wetdog: {complaint} (see --help)")
+  })
+}
+
+fn without_spaces(text: Str) -> Text { text.words().list().join("") }
