@@ -1,4 +1,5 @@
 // These tests run the real main on a simulated machine.
+import shlex
 import unicode
 import server/scenarios { becomes_true, run_command, start_command }
 
@@ -101,3 +102,29 @@ test "a long complaint about an option fits 80 columns, and loses nothing" with 
 }
 
 fn without_spaces(text: Str) -> Text { text.words().list().join("") }
+
+// An argument is a start and then a text repeated, so that some are many lines long.
+table Start | text: Str {
+  bare      | ""
+  dash      | "-"
+  dashes    | "--"
+  help      | "--help"
+  h         | "-h"
+  seed      | "--seed"
+  joined    | "--seed="
+  one_dash  | "-seed"
+  link      | "--https://example.com/"
+}
+
+// No system can pass a NUL in an argument.
+data Argument { start: Start, rest: Text, repeats: u8 } where not rest.has('\0')
+
+test "every line fits 80 columns, whatever the arguments" (arguments: List<Argument>)
+    with scenarios {
+  words = arguments.map(word => "{word.start.text}{word.rest.repeat(word.repeats)}")
+  with_game(() => {
+    result = run_command(shlex.join(words.map(word => word[..])), input: "help\n")
+    expect_fits(result.stdout)
+    expect_fits(result.stderr)
+  })
+}

@@ -1038,3 +1038,14 @@ test "in a game played by lists, each does what its turns would on their own lin
     expect session.respond(turns.join("; ")) == model.model_list(turns) and session == model
   }
 }
+
+test "every line of a reply fits 80 columns, at any turn" (seed: u64, choice: Choice, junk: Text) {
+  set_time_limit(120s)
+  (start, move) = random_turn(seed)
+  turn = spell_turn(Choice { ..choice, move })
+  list = "{turn}; {spell_move(choice.move)}; throw a"
+  for line in [turn, "try {turn}", "foresee {turn}", list, "hint", "help", "quit", junk] {
+    var session = copy start
+    expect as_printed(session.respond(line)).all(printed => printed.size <= 80)
+  }
+}
