@@ -23,6 +23,7 @@ None.
 15. A list with a mistyped part changes nothing.
 16. A line that goes on past its threat never posts that threat without also making a move.
 17. A list that stops early always shows why: a refusal, the shake or a new threat.
+18. Every line that the program prints fits 80 columns, in the game or out of it.
 
 ## Other rules that a player would notice
 
@@ -51,6 +52,7 @@ None.
 - Between rounds, a turn, a list of turns or a look ahead only says "This round is over." No look ahead goes past the shake.
 - `weigh` ranks by my lead in dry points over the average of the other two. On my last turn of the game, an outright win and then a shared one come before that. Among equals, `none` is first, then Bea is before Cal, and then conditions and penalties go in the help's order.
 - In `weigh`, a threat with nothing to act on counts as firing. A row doesn't show the neighbors' own threats, so a threat that only changes those is left out as the same as `none`.
-- `weigh` answers within three seconds, and all else within one. Every line fits 80 columns.
+- `weigh` answers within three seconds, and all else within one.
 - Quitting, or the end of input, leaves the game unfinished and exits with 0. A bad option or unreadable input exits with 2.
+- An error message that's too wide is wrapped at a space, or within a word that's wider than a line.
 - If its output can't be written, the game stops at once and exits with 101, or quietly with 141 if the reader has closed the pipe.

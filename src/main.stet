@@ -1,9 +1,11 @@
 // Threats and a Wet Dog: reads the player's commands a line at a time, and prints what happens.
 import cli
 import io
+import unicode
 import ./session { Session }
 
-// A game of binding threats among neighbors hanging laundry. Type help in the game for the rules.
+// A game of binding threats among neighbors hanging laundry.
+// Type help in the game for the rules.
 data Options {
   seed: u64?,  // replay the game that has this seed
 }
@@ -12,6 +14,8 @@ Options is cli.Cli
 
 // A seed that the program picks is short, so that it's easy to type again.
 const fresh_seeds = 1_000_000
+
+const screen_width = 80
 
 type LostOutput { cause: io.Error }
 
@@ -48,15 +52,31 @@ fn play(seed: u64) {
   }
 }
 
+// Prints a message on standard error, and returns the exit code. The libraries word these, and one
+// can quote an argument of any length, so it's wrapped: at a space, or else within a word.
+fn complain(code: u8, message: Str) -> u8 {
+  text = "wetdog: {message}"
+  var rest = text[..]
+  while unicode.display_width(rest) > screen_width {
+    // No character takes more columns than it has bytes.
+    (row, _) = rest.first_bytes(screen_width).cut_last(' ')
+    io.print_error(row)
+    rest = rest[row.size..].trim_start()
+  }
+
+  io.print_error(rest)
+  code
+}
+
 fn main() -> u8 {
-  options = cli.read<Options>("wetdog") catch e { return cli.report(e) }
+  options = cli.read<Options>("wetdog") catch e { return complain(2, "{e} (see --help)") }
   play(options.seed else u64(Random.below(fresh_seeds))) catch e {
     return match e {
-      io.Error(unread) => io.report(2, "wetdog: {unread}")
+      io.Error(unread) => complain(2, "{unread}")
 
       // These are the codes that any Stet program has for a closed pipe and for lost output.
       LostOutput(lost) if lost.cause.reason is :closed => 141
-      LostOutput(lost) => io.report(101, "wetdog: {lost.cause}")
+      LostOutput(lost) => complain(101, "{lost.cause}")
     }
   }
 

@@ -82,6 +82,13 @@ test "the usage fits 80 columns, and says what the game is and where the rules a
   })
 }
 
+test "a complaint about an option stays on one line if it fits" with scenarios {
+  name = "--{"x".repeat(42)}"
+  with_game(() => {
+    expect run_command(name).stderr == "wetdog: unknown option {name} (see --help)\n"
+  })
+}
+
 test "a long complaint about an option fits 80 columns, and loses nothing" with scenarios {
   name = "--{"x".repeat(100)}"
   (arguments, complaint) = each(
