@@ -40,11 +40,12 @@ None.
 - A forced move costs its maker no turn.
 - A computer neighbor's lead in the round is over the average of the other two.
 - A computer neighbor saves its threat for a choice that it expects to change. At its last chance, it posts any threat that it expects to gain by. What it reckons someone will do is a guess: it leaves out threats that haven't been posted, and looks less far ahead for the others than they do for themselves. My last hint of the game is the exception, and says just what Bea will do.
-- On his last turn of the game, Cal picks among the choices that make sure of the most. He goes by the ending that he foresees, in which I post no new threat, and I and then Bea move to win.
+- On his last turn of the game, Cal picks among the choices that make sure of the most. Beyond that he goes by a guess, in which I post no new threat and make the best of my likelier moves, and Bea then makes her best. So he can miss my best move, and reckon that I'll make one that loses a game I could win.
 - Of equally good choices, a neighbor or a hint takes one that posts no threat.
 - A tie for the highest total is a shared win.
 - After a shake, the game waits for an empty line or `next`.
 - Commands ignore case, and the words at, if, on, then and to. A comma and the word "and" are only allowed between a threat and its move. A threat whose penalty is followed by anything, even an ignored word, but by no move is mistyped, and isn't posted.
+- A line has no length limit.
 - A mistyped line gets one line of advice, even between rounds or if its other half would be refused. So does a look ahead with no move, or `weigh` with a threat. If both halves of a turn would be refused, I'm told about the threat.
 - In a list, a part that would get advice on a line of its own gets that advice, even a look ahead such as `try throw z`. Only a well-typed command that isn't a turn, or an empty part, gets the advice about semicolons.
 - A list stops for an unseen threat even if my move would only set it off through a chain. That turn isn't played at all, so a threat of mine in it isn't posted. It's counted, and the line that says why comes just before the count. A turn that's refused gets only its refusal and the count, whatever it would have set off.

@@ -45,6 +45,9 @@ would set off a threat that Bea or Cal has posted since you typed it, so that yo
 first. It then says "Your next turn would set off a new threat. Type it again if you still want it."
 The turns that were played stand, and the rest are dropped and counted, as in "Turns not played: 2."
 
+A list is the safe way to type ahead. Lines that you paste are played one by one, as if you had typed
+them, and don't stop for a new threat.
+
 A threat names a neighbor who has a turn to come, a condition and a penalty.
 
 | If they | That is |
@@ -83,12 +86,16 @@ shared one, and the lead in the round only decides between choices with the same
 the best last move that there is, and your last hint is the best choice against her real reply. Cal
 never gambles away a result that he can make sure of, and beyond that he guesses what you'll do.
 
+What a neighbor "reckons" you will do is a guess, and isn't advice. Even on his last turn Cal only
+weighs your likelier moves, so he may name one that would lose you a game that you can win. For
+advice, type `hint`.
+
 ## What's proved, and what's tested
 
 The rules below are proved for every yard, move and command. Two things are only tested for all of
-them: which command a typed line stands for, and the wording and layout of what's printed. The proofs
-also don't rule out a crash. Sums, indexes and the program's own assumptions are checked as it runs,
-and it stops if one is wrong.
+them: which command a typed line stands for, except where a rule says so, and the wording and layout
+of what's printed, including that every line fits 80 columns. The proofs also don't rule out a crash.
+Sums, indexes and the program's own assumptions are checked as it runs, and it stops if one is wrong.
 
 Threats:
 
@@ -121,12 +128,15 @@ Your turns:
   mistyped or isn't a turn. Which advice or refusal you get is only tested.
 - A threat and a move on one line are both done, unless either would be refused, and then neither is.
   That they print what the two commands would is only tested.
+- A line is only taken as a threat with no move if no word follows the penalty, not even "then".
 - A list's turns are played in order. Each that's played does and prints just what it would on a line
   of its own, apart from the prompt.
 - No move in a list sets off a neighbor's threat that was posted after you typed it.
 - A list only stops early before such a move, at a refused turn or at the shake, and it never goes
   past the shake. That it always stops at a refused turn, and doesn't skip it and go on, is only
   tested. So is the count of turns not played.
+- A list that stops early shows why: the shake, or else the next turn's refusal, or else the line
+  about a new threat.
 
 Looking ahead:
 
