@@ -80,7 +80,7 @@ fn parse_command(line: Str) -> Command {
     ["yard"] => :show_yard
     ["help"] | ["?"] => :help
     ["quit"] => :quit
-    ["threat", ..] if parse_lone_threat(lowered) is some(threat) => :post(threat)
+    ["threat", _, _, _] if parse_lone_threat(lowered) is some(threat) => :post(threat)
     ["threat", ..] => :play(parse_turn(words) catch :unknown { fail Mistake.turn })
     else => :play(parse_turn(words))
   }
