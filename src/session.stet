@@ -250,6 +250,7 @@ fn Session.play_list(edit self, turns: [Choice], edit out: List<Text>) -> Size {
   }
 
   // What holds of one turn holds of them all together.
+  claim if (old self).awaits_player() { @awaits_player() }
   claim keeps_threats(old @round, @round) and tells_news(old @round, @round, old out, out)
   claim is_tallied(old self, self)
   claim @is_finished == (old @is_finished or ends_game(old self, self))
@@ -291,6 +292,7 @@ fn Session.play_list(edit self, turns: [Choice], edit out: List<Text>) -> Size {
         return played
       }
 
+      prove not is_ambushed(@armed(choice).round, choice.move, seen)
       @take_turn(choice, edit out)
     } catch problem {
       out.push(match problem {
