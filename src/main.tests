@@ -1,7 +1,7 @@
 // These tests run the real main on a simulated machine.
 import shlex
 import unicode
-import server/scenarios { becomes_true, run_command, start_command }
+import server/scenarios { CommandResult, becomes_true, run_command, start_command }
 
 fn with_game(scene: fn()) { scenarios.run(main, autostart: false, scene) }
 
@@ -45,6 +45,28 @@ test "a list that outlasts the game is counted last of all, and it exits with 0"
   })
 }
 
+test "quitting between rounds says goodbye with no prompt, and reads no further" with scenarios {
+  round = "hang sheet a1\nhang shirt c1\nhang sock a3\nhang sock e2\nyard\nhelp\n"
+  with_game(() => {
+    result = run_command("--seed 7", input: "{round}quit\n{each("", "next\n")}")
+    expect result.exit_code == 0 and not result.stdout.contains("Round 2")
+    expect result.stdout.ends_with(
+      "> Press Enter for the next round.\nYou go indoors and leave the washing to the dog.\n"
+    )
+  })
+}
+
+test "a line may end in CR LF, and the last needs no ending" with scenarios {
+  with_game(() => {
+    result = run_command("--seed 7", input: "hang sheet a1\r\n\r\nhang shirt c1")
+    expect result == run_command("--seed 7", input: "hang sheet a1\n\nhang shirt c1\n")
+    expect result.stdout.lines().last_items(2) == [
+      "> Your turn 3 of 4: threat, hang, move, unpeg, throw, pass, try, hint or help",
+      "The input ended, so the game is left unfinished.",
+    ]
+  })
+}
+
 test "bytes that aren't text are refused, and the end of input ends the game" with scenarios {
   with_game(() => {
     result = run_command("", input: [0xff, 0x1b, '\n'])
@@ -59,6 +81,15 @@ test "a game with no seed gets a fresh one, which replays it" with scenarios {
     expect run_command("", input: "pass\n").stdout != first
     seed = first.lines()[0].trim_prefix("THREATS AND A WET DOG (seed ").trim_suffix(")")
     expect run_command("--seed {seed}", input: "pass\n").stdout == first
+  })
+}
+
+test "a seed can be any number that fits in 64 bits" with scenarios {
+  with_game(() => {
+    expect run_command("--seed 18446744073709551615").stdout
+      .starts_with("THREATS AND A WET DOG (seed 18446744073709551615)\n")
+    expect run_command("--seed 18446744073709551616")
+      == CommandResult { exit_code: 2, stderr: "wetdog: --seed is out of range (see --help)\n" }
   })
 }
 

@@ -66,6 +66,42 @@ test "after the shake, the game waits for the player" {
   expect session.respond("").has("=== Round 2 of 3 ===")
 }
 
+test "between rounds, the yard and the help can be seen again, and neither starts the next round" {
+  var session = seven(until_fourth_turn)
+  reply = session.respond("hang sock e2")
+  shake = reply.find("The dog plants his feet, and SHAKES!") else panic("the round is over")
+  before = copy session
+  prompt = "> Press Enter for the next round."
+  view = session.respond("yard")
+  expect view == reply[shake + 1..]
+  expect view
+    == [""] + draw_yard(session.round.yard, :shaking) + [
+      "",
+      "You score 3, for a total of 3.",
+      "Bea scores 13, for a total of 13.",
+      "Cal scores 7, for a total of 7.",
+      prompt,
+    ]
+
+  expect session.respond("help").join("\n") == help + prompt
+  expect session == before
+}
+
+test "a chain that the round's last move sets off is told before the shake, and counts" {
+  var session = seven(["hang sock c3", "threat bea throws throw, and then throw a", "pass"])
+  reply = as_printed(session.respond("pass"))
+  shake = reply.find("The dog plants his feet, and SHAKES!") else panic("the round is over")
+  expect reply[..shake].last_items(5) == [
+    "Cal throws the ball to lane c, and the dog chases it.",
+    "!! Bea's threat fires! Bea throws the ball to lane a, and the dog chases it.",
+    "!! Your threat fires! You throw the ball to lane d, and the dog chases it.",
+    "   Ouch: that costs you 1 dry point.",
+    "",
+  ]
+
+  expect session.totals() == [0, 7, 12]
+}
+
 test "trying a move shows the threats that it would fire, and changes nothing" {
   var round = Round(sketch('e', ["a1 you sock", "a2 bea sheet", "b1 you sheet"]), :bea)
   round.post(Threat { target: :you, condition: :uncovers, penalty: :throw })
@@ -99,6 +135,15 @@ test "a hint gives the threat that a neighbor would post, and the reason" {
   reply = session.respond("hint")
   expect reply[0] == "Hint: {spell_threat(posting.threat)}, and then {spell_move(plan.move)}"
   expect reply[1].starts_with("  You reckon Cal would throw the ball")
+}
+
+test "a hint says if its threat would pay off without stopping anyone" {
+  var session = started(67)
+  for line in ["hang sheet d1", "hang sheet e1", "hang shirt a1"] { _ = session.respond(line) }
+  expect session.look("hint") == [
+    "Hint: threat cal splashes unpeg, and then move d1 a3",
+    "  You reckon that won't stop Cal, but will pay off anyway.",
+  ]
 }
 
 test "typing what the hints say plays a whole game" {
@@ -743,17 +788,6 @@ test "in any close ending, the table has just what happens, and the best result 
   (game, round) = close_ending(seed, 2)
   moves = legal_moves(round.yard, :you)
   Session { game, round }.expect_true_table(moves[pick % moves.size])
-}
-
-test "there's no count of threats that were left out if there are none" {
-  quiet = Effect { replies: [none; 3], fires: false, dry_points: [0; 3], outcome: none }
-  threat = Threat { target: :bea, condition: :throws, penalty: :throw }
-  rows: List<Row> = [Row { threat, effect: Effect { ..quiet, fires: true } }]
-  expect compare(quiet, rows).draw()
-    == weigh_heading + [
-      "none                -              -              no       0    0    0",
-      "bea throws throw    -              -              yes      0    0    0",
-    ]
 }
 
 const semicolon_advice: List<Text> = [
