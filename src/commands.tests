@@ -1,3 +1,5 @@
+import ./spelling { spell_move, spell_threat, spell_turn }
+
 fn alone(move: Move) -> Choice { Choice { threat: none, move } }
 
 test "every move and threat can be typed" (move: Move, threat: Threat) {

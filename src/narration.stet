@@ -1,8 +1,8 @@
 // Puts moves, threats and refusals into sentences.
-import ./commands { lane_name, peg_name }
 import ./computer { Posting }
 import ./moves { Move, Refusal }
 import ./round { PostRefusal }
+import ./spelling { lane_name, peg_name }
 import ./threats { Condition, Deed, Penalty, Threat }
 import ./yard { Neighbor, Peg, Yard }
 

@@ -1,8 +1,8 @@
 // Draws the yard and what everyone has at stake, in plain ASCII that fits 80 columns.
-import ./commands { lane_name }
 import ./game { Game }
 import ./narration { possessive, subject, tell_threat }
 import ./round { Round }
+import ./spelling { lane_name }
 import ./yard { Garment, Kind, Lane, Neighbor, Peg, Yard, lane_count, line_count, sunshine }
 
 const cell_width = 14

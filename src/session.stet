@@ -9,6 +9,7 @@ import ./narration {
 }
 import ./picture { basket, draw_stakes, draw_yard }
 import ./round { Choice, PostRefusal, Round, keeps_threats, turns_each }
+import ./spelling { spell_turn }
 import ./threats { Deed, Threat }
 import ./weighing { Comparison, Effect, Replies, Row, compare, effect_of, is_best_first }
 import ./yard { Neighbor }
@@ -454,7 +455,7 @@ fn Session.preview(self, choice: Choice) -> List<Text> {
 // What a computer neighbor would do in the player's place.
 fn Session.hint(self) -> List<Text> {
   plan = plan_turn(@game, @round)
-  turn = commands.spell_turn(Choice { threat: plan.posting?.threat, move: plan.move })
+  turn = spell_turn(Choice { threat: plan.posting?.threat, move: plan.move })
   posting = plan.posting else return ["Hint: {turn}"]
   ["Hint: {turn}", tell_motive(:you, posting)]
 }

@@ -1,7 +1,6 @@
 import codec
 import random
 import sha256
-import ./commands { spell_move, spell_threat, spell_turn }
 import ./computer { Posting }
 import ./game { in_last_round }
 import ./lookahead
@@ -9,6 +8,7 @@ import ./moves { after_move, legal_moves }
 import ./referee { close_ending, next_rounds, played, result_of, standing, sure_result }
 import ./sketch { lane, peg, sketch }
 import ./spectator { announced_deed, follow }
+import ./spelling { spell_move, spell_threat }
 import ./threats { Condition, Penalty }
 import ./yard { Yard, all_pegs }
 

@@ -1,9 +1,9 @@
 // Compares what one move leads to under each threat, and draws that as a table.
-import ./commands { spell_move, spell_terms }
 import ./endgame { Outcome, outcome }
 import ./game { Game }
 import ./moves { Move }
 import ./round { Round }
+import ./spelling { spell_move, spell_terms }
 import ./threats { Threat }
 import ./yard { Neighbor }
 
