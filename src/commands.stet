@@ -4,6 +4,8 @@ import ./round { Choice }
 import ./threats { Condition, Penalty, Threat }
 import ./yard { Kind, Lane, Line, Neighbor, Peg }
 
+part proofs/lone_threat
+
 pub type Command =
   | play(Choice)
   | play_list(List<Choice>)
@@ -73,49 +75,95 @@ fn parse_command(line: Str) -> Command {
   match words {
     [] if line.is_blank() => :proceed
     ["next"] => :proceed
-    ["try", ..] => :preview(parse_turn(words[1..]) catch :unknown { fail Mistake.preview })
-    ["foresee", ..] => :foresee(parse_turn(words[1..]) catch :unknown { fail Mistake.foresee })
-    ["weigh", ..] => :weigh(parse_move(words[1..]) catch :unknown { fail Mistake.weigh })
+    ["try", ..] => :preview(parse_turn(words[1..], if_no_move: :preview))
+    ["foresee", ..] => :foresee(parse_turn(words[1..], if_no_move: :foresee))
+    ["weigh", ..] => :weigh(parse_move(words[1..], if_no_move: :weigh))
     ["hint"] => :hint
     ["yard"] => :show_yard
     ["help"] | ["?"] => :help
     ["quit"] => :quit
-    ["threat", _, _, _] if parse_lone_threat(lowered) is some(threat) => :post(threat)
-    ["threat", ..] => :play(parse_turn(words) catch :unknown { fail Mistake.turn })
-    else => :play(parse_turn(words))
+    ["threat", ..] => {
+      (threat, rest) = parse_threat(words[1..])
+
+      // Even filler after the penalty shows that a move was meant to follow.
+      if rest.is_empty() and last_word(lowered) == threat.penalty.name {
+        proof penalty_is_only_last(lowered.words().list(), threat)
+        return :post(threat)
+      }
+
+      :play(Choice { threat, move: parse_joined_move(rest, if_no_move: :turn) })
+    }
+    else => :play(parse_turn(words, if_no_move: :unknown))
   }
 }
 
-fn words_of(text: Str) -> List<Str> { text.words().filter(word => not filler.has(word)) }
+fn words_of(text: Str) -> List<Str> {
+  claim result == text.words().list().filter(word => not filler.has(word))
 
-// A threat with no move. Even filler after its penalty shows that a move was meant to follow.
-fn parse_lone_threat(text: Str) -> Threat? {
-  typed = text.words().list()
-  penalty = try typed.last()
-  earlier = typed[..typed.size - 1].filter(word => not filler.has(word))
-  ["threat", target, condition] = earlier else return none
-  parse_threat([target, condition, penalty])
+  text.words().filter(word => not filler.has(word))
 }
 
-// A move, or a threat and a move. Between those there may be a comma, and then the word "and".
-fn parse_turn(words: [Str]) -> Choice {
-  if words is not ["threat", ..] { return Choice { threat: none, move: parse_move(words) } }
+fn last_word(text: Str) -> Str? {
+  claim result == text.words().list().last()
 
-  // The comma may touch the word on either side of it.
-  text = words[1..].join(" ")
-  (before, after) = text.cut(',')
-  spaced = if after is some(rest) { "{before} , {rest}" } else { before }
-  parts = words_of(spaced)
-  threat = parse_threat(parts.first_items(3)) else fail Mistake.threat
-  var start = 3
-  for joiner in [",", "and"] {
-    if parts.get(start) == joiner { start += 1 }
+  text.words().last()
+}
+
+// A move, or a threat and a move.
+fn parse_turn(words: [Str], if_no_move: Mistake) -> Choice {
+  if words is not ["threat", ..] {
+    return Choice { threat: none, move: parse_move(words, if_no_move) }
   }
 
-  Choice { threat, move: parse_move(parts[start..]) }
+  (threat, rest) = parse_threat(words[1..])
+  Choice { threat, move: parse_joined_move(rest, if_no_move) }
 }
 
-fn parse_move(words: [Str]) -> Move {
+// Reads what follows the word "threat". Returns the threat, and the words after its penalty.
+fn parse_threat(words: [Str]) -> (Threat, List<Str>) {
+  claim if succeeds and result is (threat, []) {
+    words == [threat.target.name, threat.condition.name, threat.penalty.name]
+  }
+
+  var rest = detach_comma(words)
+  [target, condition, penalty, ..] = rest else fail Mistake.threat
+  threat = Threat {
+    target: Neighbor.from_name(target) else fail Mistake.threat,
+    condition: Condition.from_name(condition) else fail Mistake.threat,
+    penalty: Penalty.from_name(penalty) else fail Mistake.threat,
+  }
+
+  rest.remove_range(0, 3)  // the target, the condition and the penalty
+  (threat, rest)
+}
+
+// Makes the first comma a word of its own, since it may touch the word on either side of it.
+fn detach_comma(words: [Str]) -> List<Str> {
+  claim result == words or result.has(",")
+
+  at = words.find_where(word => word.has(',')) else return copy words
+  (left, right) = words[at].cut(',')
+  var detached = copy words[..at]
+  for piece in [left, ",", right else ""] {
+    if not piece.is_empty() and not filler.has(piece) { detached.push(piece) }
+  }
+
+  detached.extend(words[at + 1..])
+  detached
+}
+
+// The move after a threat. Between those there may be a comma, and then the word "and".
+fn parse_joined_move(words: [Str], if_no_move: Mistake) -> Move {
+  match words {
+    [",", "and", ..] => parse_move(words[2..], if_no_move)
+    ["," | "and", ..] => parse_move(words[1..], if_no_move)
+    else => parse_move(words, if_no_move)
+  }
+}
+
+// A move that's begun but mistyped gets that move's own advice. If the words begin no move at all,
+// the best advice depends on the command that they're part of, so the caller chooses it.
+fn parse_move(words: [Str], if_no_move: Mistake) -> Move {
   match words {
     ["hang", kind, peg] =>
       :hang(Kind.from_name(kind) else fail Mistake.hang, parse_peg(peg) else fail Mistake.hang)
@@ -128,16 +176,7 @@ fn parse_move(words: [Str]) -> Move {
     ["move", ..] => fail Mistake.move
     ["unpeg", ..] => fail Mistake.unpeg
     ["throw", ..] => fail Mistake.throw
-    else => fail Mistake.unknown
-  }
-}
-
-fn parse_threat(words: [Str]) -> Threat? {
-  [target, condition, penalty] = words else return none
-  Threat {
-    target: try Neighbor.from_name(target),
-    condition: try Condition.from_name(condition),
-    penalty: try Penalty.from_name(penalty),
+    else => fail if_no_move
   }
 }
 

@@ -32,6 +32,12 @@ test "a mistake in either half of a turn is explained" {
   expect parse(each("and pass", "pass,", "pass, and then pass")) fails Mistake.unknown
 }
 
+test "a comma only parts two words in a turn that has a threat" {
+  expect parse("threat bea hides unpeg then,at pass") == parse("threat bea hides unpeg pass")
+  expect parse("threat bea hides unpeg hang,sheet a1") fails Mistake.hang
+  expect parse(each("hang,sheet a1", "threat,bea hides unpeg", "try,pass")) fails Mistake.unknown
+}
+
 // The words that NOTES.md says are ignored.
 const small_words: List<Text> = ["at", "if", "on", "then", "to"]
 
