@@ -1,10 +1,11 @@
 // How a computer neighbor takes its turn. It only proposes: the round checks what it does.
 import ./endgame { best_choice, foreseen_reply }
+import ./forecasting { Forecast, forecast, forecast_after }
 import ./game { Game }
-import ./lookahead { Forecast, after_posting, forecast, forecast_after, possible_threats }
 import ./moves { Move, is_legal }
 import ./round { Choice, Round }
 import ./threats { Threat }
+import ./trials { after_posting, possible_threats }
 import ./yard { Neighbor }
 
 // What a threat has to gain, for each later turn in which it could have been posted instead. It's

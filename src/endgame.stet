@@ -1,8 +1,9 @@
 // The game's last turns, where a neighbor plays to win. They're few enough to search to the shake.
+import ./forecasting { lead_in, ranked_moves, shortlist_size }
 import ./game { Game }
-import ./lookahead { after, after_posting, lead_in, possible_threats, ranked_moves, shortlist_size }
 import ./moves { Move, is_legal, legal_moves }
 import ./round { Choice, Round }
+import ./trials { after_choice, after_playing, after_posting, possible_threats }
 import ./yard { Neighbor }
 
 // How the game ends for one neighbor. A higher rank is better.
@@ -54,7 +55,7 @@ pub fn best_choice(game: Game, round: Round) -> Choice {
 // it's the move that they will really make, and with three it's a guess.
 pub fn foreseen_reply(game: Game, round: Round, choice: Choice, who: Neighbor) -> Move {
   var next = after_choice(round, choice)
-  if next.mover != who { next = after(next, likely_move(game, next)) }
+  if next.mover != who { next = after_playing(next, likely_move(game, next)) }
   if next.turns_left == 1 { last_move(game, next) } else { likely_move(game, next) }
 }
 
@@ -62,11 +63,12 @@ pub fn foreseen_reply(game: Game, round: Round, choice: Choice, who: Neighbor) -
 fn last_move(game: Game, round: Round) -> Move {
   claim is_legal(round.yard, round.mover, result)
 
-  legal_moves(round.yard, round.mover).max_by(move => merit(game, after(round, move), round.mover))
+  legal_moves(round.yard, round.mover)
+      .max_by(move => merit(game, after_playing(round, move), round.mover))
     else panic("passing is always legal")
 }
 
-fn finish(game: Game, round: Round) -> Round { after(round, last_move(game, round)) }
+fn finish(game: Game, round: Round) -> Round { after_playing(round, last_move(game, round)) }
 
 // The best of all choices, against the last move that will really follow.
 fn second_last_choice(game: Game, round: Round) -> Choice {
@@ -79,7 +81,7 @@ fn second_last_choice(game: Game, round: Round) -> Choice {
 fn likely_move(game: Game, round: Round) -> Move {
   ranked_moves(round)
       .first_items(shortlist_size)
-      .max_by(move => merit(game, finish(game, after(round, move)), round.mover))
+      .max_by(move => merit(game, finish(game, after_playing(round, move)), round.mover))
     else panic("passing is always legal")
 }
 
@@ -87,7 +89,8 @@ fn likely_move(game: Game, round: Round) -> Move {
 fn third_last_choice(game: Game, round: Round) -> Choice {
   ranked = choices(round).sorted_by(choice => {
     next = after_choice(round, choice)
-    (rank, lead) = merit(game, finish(game, after(next, likely_move(game, next))), round.mover)
+    (rank, lead) =
+      merit(game, finish(game, after_playing(next, likely_move(game, next))), round.mover)
     (-rank, -lead)
   })
 
@@ -127,7 +130,7 @@ fn spoils(game: Game, round: Round, choice: Choice, goal: Outcome) -> Bool {
 
   last = after_choice(round, choice)
   legal_moves(last.yard, last.mover)
-    .any(move => outcome(game, after(last, move), last.mover.next).rank < goal.rank)
+    .any(move => outcome(game, after_playing(last, move), last.mover.next).rank < goal.rank)
 }
 
 fn is_allowed(round: Round, choice: Choice) -> Bool {
@@ -156,13 +159,6 @@ fn choices(round: Round) -> List<Choice> {
   }
 
   found
-}
-
-fn after_choice(round: Round, choice: Choice) -> Round {
-  after(
-    if choice.threat is some(threat) { after_posting(round, threat) } else { round },
-    choice.move,
-  )
 }
 
 // How far one neighbor's final total is ahead of another's.
@@ -202,7 +198,7 @@ spec fn is_sure(game: Game, round: Round, goal: Outcome) -> Bool {
 spec fn is_safe(game: Game, last: Round, goal: Outcome) -> Bool {
   every move: Move {
     if is_legal(last.yard, last.mover, move) {
-      outcome(game, after(last, move), last.mover.next).rank >= goal.rank
+      outcome(game, after_playing(last, move), last.mover.next).rank >= goal.rank
     }
   }
 }

@@ -2,7 +2,6 @@
 import ./commands
 import ./computer { plan_turn }
 import ./game { Game, round_count }
-import ./lookahead { after, after_posting, possible_threats }
 import ./moves { Move, Refusal, is_legal }
 import ./narration {
   does, subject, tell_deed, tell_firing, tell_foreseen, tell_motive, tell_posting,
@@ -11,6 +10,7 @@ import ./picture { basket, draw_stakes, draw_yard }
 import ./round { Choice, PostRefusal, Round, keeps_threats, turns_each }
 import ./spelling { spell_turn }
 import ./threats { Deed, Threat }
+import ./trials { after_playing, after_posting, possible_threats }
 import ./weighing { Comparison, Effect, Replies, Row, compare, effect_of, is_best_first }
 import ./yard { Neighbor }
 
@@ -503,7 +503,7 @@ fn Session.play(edit self, move: Move, edit out: List<Text>) {
   claim before Round.play(round, played) { round == old @round and played == move }
 
   // A real move does just what the computer's trial of it did.
-  claim if succeeds { @round == after(old @round, move) }
+  claim if succeeds { @round == after_playing(old @round, move) }
 
   deeds = @round.play(move)
   out.append(tell_chain(deeds, @round))
@@ -674,7 +674,7 @@ spec fn is_ambushed(round: Round, move: Move, seen: Round) -> Bool {
     and any maker: Neighbor {
       maker != :you
         and round.pledge(maker) is :armed(threat)
-        and after(round, move).pledge(maker) == :fired(threat)
+        and after_playing(round, move).pledge(maker) == :fired(threat)
         and seen.pledge(maker) != :armed(threat)
     }
 }

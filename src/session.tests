@@ -3,7 +3,6 @@ import random
 import sha256
 import ./computer { Posting }
 import ./game { in_last_round }
-import ./lookahead
 import ./moves { after_move, legal_moves }
 import ./referee { close_ending, next_rounds, played, result_of, standing, sure_result }
 import ./sketch { lane, peg, sketch }
@@ -475,7 +474,7 @@ fn random_turn(seed: u64) -> (Session, Move) {
   var turns_to_go = rng.below(round_count * turns_each)
   loop {
     if session.round.is_over() { _ = session.respond("") }
-    threat = rng.choice(lookahead.possible_threats(session.round))
+    threat = rng.choice(possible_threats(session.round))
     if rng.below(6) == 0 and threat is some(posted) { _ = session.respond(spell_threat(posted)) }
     move = rng.choice(legal_moves(session.round.yard, :you)) else panic("passing is always legal")
     if turns_to_go == 0 { return (session, move) }
@@ -578,7 +577,7 @@ fn Session.foresight(self, turn: Str) -> List<Text> {
 test "any turn that I foresee is just what then happens" (seed: u64, pick: Size) {
   set_time_limit(120s)
   (session, move) = random_turn(seed)
-  threat = lookahead.possible_threats(session.round).get(pick % 20)
+  threat = possible_threats(session.round).get(pick % 20)
   _ = session.foresight(spell_turn(Choice { threat, move }))
 }
 
@@ -1054,7 +1053,7 @@ fn random_list(edit rng: random.Rng, round: Round) -> List<Text> {
       rng.choice(legal_moves(trial, :you)) else panic("passing is always legal")
     }
 
-    threat = if rng.below(6) == 0 { rng.choice(lookahead.possible_threats(round)) } else { none }
+    threat = if rng.below(6) == 0 { rng.choice(possible_threats(round)) } else { none }
     turns.push(spell_turn(Choice { threat, move }))
     trial = after_move(trial, :you, move)
   }

@@ -1,8 +1,8 @@
-// Predicts the next few moves, supposing that each neighbor does what's best for themselves. It
+// The computer's guess at the next few moves, if each neighbor does what's best for themselves. It
 // plays them on copies of the real round, so it sees just the threats that everyone can see.
 import ./moves { Move, is_legal, legal_moves }
 import ./round { Round }
-import ./threats { Condition, Penalty, Threat }
+import ./trials { after_playing }
 import ./yard { Neighbor, Peg, all_pegs, points }
 
 // The mover's own move, and one reply from each of the others.
@@ -44,7 +44,7 @@ pub fn ranked_moves(round: Round) -> List<Move> {
   claim every move: Move { result.has(move) == is_legal(round.yard, round.mover, move) }
 
   var moves = legal_moves(round.yard, round.mover)
-    .map(move => (move, lead_in(after(round, move), round.mover)))
+    .map(move => (move, lead_in(after_playing(round, move), round.mover)))
   moves.sort_by_int(((_, first_sight)) => -first_sight)
   moves.map(((move, _)) => move)
 }
@@ -53,19 +53,9 @@ pub fn ranked_moves(round: Round) -> List<Move> {
 pub fn forecast_after(round: Round, move: Move, turns: Int = horizon) -> Forecast {
   claim result.moves.first() == move
 
-  var line = forecast(after(round, move), turns - 1)
+  var line = forecast(after_playing(round, move), turns - 1)
   line.moves.insert(0, move)
   line
-}
-
-pub fn after_posting(take round: Round, threat: Threat) -> Round {
-  round.post(threat) catch _ { panic("only legal threats are tried") }
-  round
-}
-
-pub fn after(take round: Round, move: Move) -> Round {
-  _ = round.play(move) catch _ { panic("only legal moves are tried") }
-  round
 }
 
 // What each neighbor can hope to score, in quarters of a point.
@@ -87,21 +77,4 @@ fn prospects(round: Round) -> [Int; 3] {
 // While the dog may still move, a garment in the spray isn't lost, and one in the open isn't safe.
 fn quarters(round: Round, peg: Peg) -> Int {
   if round.yard.is_soaked(peg) { 1 } else if round.yard.is_sheltered(peg) { 4 } else { 2 }
-}
-
-pub fn possible_threats(round: Round) -> List<Threat> {
-  claim every threat in result { round.post_refusal(threat.target) is none }
-  claim every threat: Threat {
-    if round.post_refusal(threat.target) is none { result.has(threat) }
-  }
-
-  var threats = List<Threat>()
-  for target in Neighbor.all {
-    if round.post_refusal(target) is not none { continue }
-    for condition in Condition.all {
-      for penalty in Penalty.all { threats.push(Threat { target, condition, penalty }) }
-    }
-  }
-
-  threats
 }
