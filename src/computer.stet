@@ -1,12 +1,12 @@
 // How a computer neighbor takes its turn. It only proposes: the round checks what it does.
-import ./endgame { best_choice, foreseen_reply }
+import ./endgame { best_choice, endgame_turns, foreseen_reply }
 import ./forecasting { Forecast, forecast, forecast_after }
 import ./game { Game }
 import ./moves { Move, is_legal }
 import ./round { Choice, Round }
 import ./threats { Threat }
 import ./trials { after_posting, possible_threats }
-import ./yard { Neighbor }
+import ./yard { Neighbor, neighbor_count }
 
 // What a threat has to gain, for each later turn in which it could have been posted instead. It's
 // in the units of `Forecast.lead`.
@@ -36,7 +36,7 @@ pub fn plan_turn(game: Game, round: Round) -> Plan {
     Choice { threat: result.posting?.threat, move: result.move } == best_choice(game, round)
   }
 
-  if game.is_in_last_round() and round.turns_left <= 3 {
+  if game.is_in_last_round() and round.turns_left <= endgame_turns {
     plan_to_win(game, round)
   } else {
     plan_for_lead(round)
@@ -58,7 +58,7 @@ fn plan_for_lead(round: Round) -> Plan {
   var best = Plan { posting: none, move: quiet.moves[0] }
 
   // The round's very last turn is no chance to post, since nobody moves after it.
-  later_turns = max(round.turns_left - 2, 0) / 3
+  later_turns = max(round.turns_left - 2, 0) / neighbor_count
   var lead_to_beat = quiet.lead(maker) + later_turns * price_per_turn
   for threat in possible_threats(round) {
     line = forecast(after_posting(round, threat))

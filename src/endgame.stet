@@ -4,7 +4,10 @@ import ./game { Game }
 import ./moves { Move, is_legal, legal_moves }
 import ./round { Choice, Round }
 import ./trials { after_choice, after_playing, after_posting, possible_threats }
-import ./yard { Neighbor }
+import ./yard { Neighbor, Scores }
+
+// How many of the game's last turns are played to win.
+pub const endgame_turns = 3
 
 // How the game ends for one neighbor. A higher rank is better.
 pub table Outcome | rank: Int {
@@ -25,7 +28,7 @@ pub fn outcome(game: Game, finished: Round, who: Neighbor) -> Outcome {
   if own > rival { :outright_win } else if own == rival { :shared_win } else { :no_win }
 }
 
-fn final_total(game: Game, dry: [Int; 3], who: Neighbor) -> Int { game.score(who) + dry[Int(who)] }
+fn final_total(game: Game, dry: Scores, who: Neighbor) -> Int { game.score(who) + dry[Int(who)] }
 
 // What an ending is worth to a neighbor. The outcome comes first, and then the lead in the round.
 fn merit(game: Game, finished: Round, who: Neighbor) -> (Int, Int) {

@@ -3,17 +3,17 @@
 import ./moves { Move, is_legal, legal_moves }
 import ./round { Round }
 import ./trials { after_playing }
-import ./yard { Neighbor, Peg, all_pegs, points }
+import ./yard { Neighbor, Peg, Scores, all_pegs, lead, neighbor_count, points }
 
 // The mover's own move, and one reply from each of the others.
-const horizon = 3
+const horizon = neighbor_count
 
 // How many of the moves that look best at first sight are followed further.
 pub const shortlist_size = 8
 
 pub data Forecast {
   moves: List<Move>,  // one for each turn, starting with the mover's
-  prospects: [Int; 3],
+  prospects: Scores,
 }
 
 // How far this neighbor ends up ahead of the average of the other two, in eighths of a point.
@@ -21,8 +21,6 @@ pub fn Forecast.lead(self, who: Neighbor) -> Int { lead(@prospects, who) }
 
 // The same lead, as the round stands.
 pub fn lead_in(round: Round, who: Neighbor) -> Int { lead(prospects(round), who) }
-
-fn lead(prospects: [Int; 3], who: Neighbor) -> Int { 3 * prospects[Int(who)] - prospects.sum() }
 
 // Predicts the mover's best move, and what follows from it.
 pub fn forecast(round: Round, turns: Int = horizon) -> Forecast {
@@ -59,13 +57,13 @@ pub fn forecast_after(round: Round, move: Move, turns: Int = horizon) -> Forecas
 }
 
 // What each neighbor can hope to score, in quarters of a point.
-fn prospects(round: Round) -> [Int; 3] {
+fn prospects(round: Round) -> Scores {
   if round.is_over() {
     [you, bea, cal] = round.yard.all_dry_points()
     return [4 * you, 4 * bea, 4 * cal]
   }
 
-  var totals = [0; 3]
+  var totals = [0; neighbor_count]
   for peg in all_pegs {
     garment = round.yard.at(peg) else continue
     totals[Int(garment.owner)] += points(garment.kind, peg.line) * quarters(round, peg)

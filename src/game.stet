@@ -1,7 +1,7 @@
 // A whole game: the deal for each round, the shake that ends it, and the totals.
 import random
 import ./round { Round }
-import ./yard { Basket, Neighbor, Yard, lane_count }
+import ./yard { Basket, Neighbor, Scores, Yard, lane_count, neighbor_count }
 
 // The last move of a round is a strong one, so each neighbor gets it once.
 pub const round_count = 3
@@ -18,7 +18,7 @@ const washes: List<Basket> = [
   [2, 1, 1],
 ]
 
-pub type Game { openings: List<Round>, pub readonly rounds_played: Size, totals: [Int; 3] }
+pub type Game { openings: List<Round>, pub readonly rounds_played: Size, totals: Scores }
   // No threat is carried into a round.
   claim every opening in @openings {
     every maker: Neighbor { opening.pledge(maker) == :unposted }
@@ -37,7 +37,7 @@ pub fn Game.new(seed: u64) -> Game {
     starter = starter.next
   }
 
-  Game { openings, rounds_played: 0, totals: [0; 3] }
+  Game { openings, rounds_played: 0, totals: [0; neighbor_count] }
 }
 
 // The start of the next round, or none once the game is over.

@@ -1,7 +1,7 @@
 // One round, from the first turn to the shake. Only this module can post a threat or fire one.
 import ./moves { Move, after_move, is_legal, refusal }
 import ./threats { Deed, Threat }
-import ./yard { Neighbor, Yard }
+import ./yard { Neighbor, Yard, neighbor_count }
 
 part proofs/firing_order
 
@@ -19,7 +19,7 @@ pub type Round {
   pub readonly yard: Yard,
   pub readonly mover: Neighbor,
   pub readonly turns_left: Size,
-  pledges: [Pledge; 3],
+  pledges: [Pledge; neighbor_count],
 }
   // Nobody's threat is against themselves.
   claim every maker: Neighbor {
@@ -29,10 +29,14 @@ pub type Round {
   // No method, even one that's added later, takes a threat back, alters it or arms it again.
   claim every method { keeps_threats(old self, self) }
 
-pub fn Round.new(yard: Yard, starter: Neighbor, turns: Size = 3 * turns_each) -> Round {
+pub fn Round.new(
+  yard: Yard,
+  starter: Neighbor,
+  turns: Size = neighbor_count * turns_each,
+) -> Round {
   claim every maker: Neighbor { result.pledge(maker) == :unposted }
 
-  Round { yard, mover: starter, turns_left: turns, pledges: [:unposted; 3] }
+  Round { yard, mover: starter, turns_left: turns, pledges: [:unposted; neighbor_count] }
 }
 
 pub fn Round.pledge(self, maker: Neighbor) -> Pledge { @pledges[Int(maker)] }

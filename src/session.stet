@@ -12,7 +12,7 @@ import ./spelling { spell_turn }
 import ./threats { Deed, Threat }
 import ./trials { after_playing, after_posting, possible_threats }
 import ./weighing { Comparison, Effect, Replies, Row, compare, effect_of, is_best_first }
-import ./yard { Neighbor }
+import ./yard { Neighbor, neighbor_count }
 
 const help: Str = embed "help.txt"
 const shake_notice: Str = "The dog plants his feet, and SHAKES!"
@@ -466,7 +466,7 @@ fn Session.prompt(self, edit out: List<Text>) {
     return
   }
 
-  turn = turns_each - (@round.turns_left - 1) / 3
+  turn = turns_each - (@round.turns_left - 1) / neighbor_count
   can_threaten = Neighbor.all.any(target => @round.post_refusal(target) is none)
   threat = if can_threaten { "threat, " } else { "" }
   out.push(
@@ -560,7 +560,7 @@ fn Session.let_neighbors_play(edit self, edit out: List<Text>) -> Replies {
     (result[Int(who)] is not none) == has_moved(old @round, @round, who)
   }
 
-  var replies: Replies = [none; 3]
+  var replies: Replies = [none; neighbor_count]
   while not @round.is_over() and @round.mover != :you {
     invariant tells_news(old @round, @round, old out, out)
     invariant keeps_threats(old @round, @round)

@@ -5,16 +5,16 @@ import ./moves { Move }
 import ./round { Round }
 import ./spelling { spell_move, spell_terms }
 import ./threats { Threat }
-import ./yard { Neighbor }
+import ./yard { Neighbor, Scores, lead, neighbor_count }
 
 // The move that each neighbor chose after the player's, if they had a turn left.
-pub type Replies = [Move?; 3]
+pub type Replies = [Move?; neighbor_count]
 
 // How things stand at the player's next turn, or at the shake if that comes first.
 pub data Effect {
   replies: Replies,
   fires: Bool,
-  dry_points: [Int; 3],
+  dry_points: Scores,
   outcome: Outcome?,  // only if the game has ended
 }
 
@@ -48,14 +48,8 @@ pub fn compare(quiet: Effect, threatened: [Row]) -> Comparison {
 
   var rows: List<Row> = [Row { threat: none, effect: quiet }]
   rows.append(threatened.filter(row => row.effect != quiet))
-  rows.sort_by(row => (-(row.effect.outcome?.rank else 0), -row.effect.lead()))
+  rows.sort_by(row => (-(row.effect.outcome?.rank else 0), -lead(row.effect.dry_points, :you)))
   Comparison { rows, left_out: threatened.count(row => row.effect == quiet) }
-}
-
-// How far the player is ahead of the average of the other two, in halves of a point.
-fn Effect.lead(self) -> Int {
-  [you, bea, cal] = @dry_points
-  2 * you - bea - cal
 }
 
 pub fn Comparison.draw(self) -> List<Text> {

@@ -2,6 +2,7 @@
 
 pub const lane_count = 5
 pub const line_count = 3
+pub const neighbor_count = 3
 
 // Lanes run away from the dog, and the washing lines cross them. Line 0 is the nearest to him.
 pub type Lane = Int where 0 <= it < lane_count
@@ -33,11 +34,18 @@ pub data Garment { owner: Neighbor, kind: Kind }
 // How many garments of each kind there are, in the order of `Kind.all`.
 pub type Basket = [u8; 3]
 
-pub data Yard { lanes: [[Garment?; line_count]; lane_count], baskets: [Basket; 3], dog: Lane }
+// A number of points for each neighbor, in the order of `Neighbor.all`.
+pub type Scores = [Int; neighbor_count]
+
+pub data Yard {
+  lanes: [[Garment?; line_count]; lane_count],
+  baskets: [Basket; neighbor_count],
+  dog: Lane,
+}
 
 // Everyone starts with the same washing.
 pub fn Yard.new(dog: Lane, basket: Basket) -> Yard {
-  Yard { lanes: [[none; line_count]; lane_count], baskets: [basket; 3], dog }
+  Yard { lanes: [[none; line_count]; lane_count], baskets: [basket; neighbor_count], dog }
 }
 
 pub fn Yard.in_basket(self, garment: Garment) -> Int {
@@ -79,6 +87,11 @@ pub fn sunshine(line: Line) -> Int { line_count - line }
 
 pub fn points(kind: Kind, line: Line) -> Int { kind.worth * sunshine(line) }
 
+// Twice as much as this neighbor is ahead of the average of the other two, so it's a whole number.
+pub fn lead(scores: Scores, who: Neighbor) -> Int {
+  neighbor_count * scores[Int(who)] - scores.sum()
+}
+
 // What this peg would earn this neighbor if the dog shook now.
 fn Yard.points_at(self, peg: Peg, owner: Neighbor) -> Int {
   // Only the neighbor's own dry laundry scores, and all of it does.
@@ -98,10 +111,10 @@ pub fn Yard.dry_points(self, owner: Neighbor) -> Int {
 }
 
 // Everyone's dry points from one look at the yard, for a search that scores a great many.
-pub fn Yard.all_dry_points(self) -> [Int; 3] {
+pub fn Yard.all_dry_points(self) -> Scores {
   claim every owner: Neighbor { result[Int(owner)] == @dry_points(owner) }
 
-  var totals = [0; 3]
+  var totals = [0; neighbor_count]
   for lane in 0..lane_count {
     invariant @adds_up(totals, lane * line_count)
 

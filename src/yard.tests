@@ -48,3 +48,10 @@ test "scores agree with following the spray" (yard: Yard, owner: Neighbor) {
 test "scoring everyone at once gives each their own dry points" (yard: Yard, owner: Neighbor) {
   expect yard.all_dry_points()[Int(owner)] == yard.dry_points(owner)
 }
+
+test lead {
+  [9, 6, 4], :you => 8
+  [9, 6, 4], :bea => -1
+  [9, 6, 4], :cal => -7
+  [5, 5, 5], :bea => 0
+}
