@@ -20,6 +20,9 @@ pub type Motive =
 pub data Posting { threat: Threat, motive: Motive }
 pub data Plan { posting: Posting?, move: Move }
 
+// What's planned, without the reason for it.
+pub fn Plan.choice(self) -> Choice { Choice { threat: @posting?.threat, move: @move } }
+
 // Plays for the lead in the round, until the game's last three turns.
 pub fn plan_turn(game: Game, round: Round) -> Plan {
   require not round.is_over()
@@ -33,7 +36,7 @@ pub fn plan_turn(game: Game, round: Round) -> Plan {
 
   // On the game's last three turns, it's the choice that's proved to pass up no win.
   claim if game.rounds_played == 2 and round.turns_left <= 3 {
-    Choice { threat: result.posting?.threat, move: result.move } == best_choice(game, round)
+    result.choice() == best_choice(game, round)
   }
 
   if game.is_in_last_round() and round.turns_left <= endgame_turns {

@@ -455,7 +455,7 @@ fn Session.preview(self, choice: Choice) -> List<Text> {
 // What a computer neighbor would do in the player's place.
 fn Session.hint(self) -> List<Text> {
   plan = plan_turn(@game, @round)
-  turn = spell_turn(Choice { threat: plan.posting?.threat, move: plan.move })
+  turn = spell_turn(plan.choice())
   posting = plan.posting else return ["Hint: {turn}"]
   ["Hint: {turn}", tell_motive(:you, posting)]
 }
@@ -467,8 +467,7 @@ fn Session.prompt(self, edit out: List<Text>) {
   }
 
   turn = turns_each - (@round.turns_left - 1) / neighbor_count
-  can_threaten = Neighbor.all.any(target => @round.post_refusal(target) is none)
-  threat = if can_threaten { "threat, " } else { "" }
+  threat = if @round.any_post_refusal() is none { "threat, " } else { "" }
   out.push(
     "> Your turn {turn} of {turns_each}: {threat}hang, move, unpeg, throw, pass, try, hint or help"
   )
