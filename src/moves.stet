@@ -5,7 +5,15 @@ part proofs/every_move
 
 pub type Move = hang(Kind, Peg) | shift(from: Peg, to: Peg) | unpeg(Peg) | throw(Lane) | pass
 
-pub type Refusal = not_in_basket(Kind) | peg_taken(Peg) | not_yours(Peg)
+// Why the rules don't allow a move, or a threat. It's the round that judges a threat.
+pub type Refusal =
+  | not_in_basket(Kind)
+  | peg_taken(Peg)
+  | not_yours(Peg)
+  | already_posted
+  | against_self
+  | too_late(Neighbor)
+  | nobody_left
 
 // Returns why this neighbor can't make this move, or none if they can.
 pub fn refusal(yard: Yard, actor: Neighbor, move: Move) -> Refusal? {

@@ -1,7 +1,6 @@
 // Puts moves, threats and refusals into sentences.
 import ./computer { Posting }
 import ./moves { Move, Refusal }
-import ./round { PostRefusal }
 import ./spelling { lane_name, peg_name }
 import ./threats { Condition, Deed, Penalty, Threat }
 import ./yard { Neighbor, Peg, Yard }
@@ -139,11 +138,6 @@ pub fn tell_refusal(refusal: Refusal) -> Text {
     :not_in_basket(kind) => "There's no {kind.name} in your basket."
     :peg_taken(peg) => "Something already hangs on {peg_name(peg)}."
     :not_yours(peg) => "Nothing of yours hangs on {peg_name(peg)}."
-  }
-}
-
-pub fn tell_post_refusal(refusal: PostRefusal) -> Text {
-  match refusal {
     :already_posted => "You've already posted your threat for this round."
     :against_self => "You can only threaten bea or cal."
     :too_late(target) => "It's too late: {object(target)} has no turn left in this round."

@@ -138,7 +138,7 @@ test "what's said of any threat or deed still fits 80 columns once it's marked" 
   expect tell_foreseen(said).all(line => line.size <= 80)
 }
 
-test tell_post_refusal {
+test tell_refusal {
   :already_posted => "You've already posted your threat for this round."
   :against_self   => "You can only threaten bea or cal."
   :too_late(:cal) => "It's too late: Cal has no turn left in this round."

@@ -1,5 +1,5 @@
 // One round, from the first turn to the shake. Only this module can post a threat or fire one.
-import ./moves { Move, after_move, is_legal, refusal }
+import ./moves { Move, Refusal, after_move, is_legal, refusal }
 import ./threats { Deed, Threat }
 import ./yard { Neighbor, Yard, neighbor_count }
 
@@ -12,8 +12,6 @@ pub type Pledge = unposted | armed(Threat) | fired(Threat)
 
 // All that a neighbor does in one turn.
 pub data Choice { threat: Threat?, move: Move }
-
-pub type PostRefusal = already_posted | against_self | too_late(Neighbor) | nobody_left
 
 pub type Round {
   pub readonly yard: Yard,
@@ -44,7 +42,7 @@ pub fn Round.pledge(self, maker: Neighbor) -> Pledge { @pledges[Int(maker)] }
 pub fn Round.is_over(self) -> Bool { @turns_left == 0 }
 
 // Returns why the mover can't threaten this neighbor now, or none if they can.
-pub fn Round.post_refusal(self, target: Neighbor) -> PostRefusal? {
+pub fn Round.post_refusal(self, target: Neighbor) -> Refusal? {
   if @pledge(@mover) is not :unposted { return :already_posted }
   if target == @mover { return :against_self }
   if @turns_until(target) >= @turns_left { return :too_late(target) }
@@ -53,7 +51,7 @@ pub fn Round.post_refusal(self, target: Neighbor) -> PostRefusal? {
 
 // Returns why the mover can't threaten anybody now, or none if they can. If the next neighbor has
 // no turn left, nor has the one after.
-pub fn Round.any_post_refusal(self) -> PostRefusal? {
+pub fn Round.any_post_refusal(self) -> Refusal? {
   claim (result is none) == any target: Neighbor { @post_refusal(target) is none }
 
   reason = try @post_refusal(@mover.next)

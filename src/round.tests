@@ -79,20 +79,20 @@ test "a threat with nothing to act on is spent, and can't be posted again" {
   var round = facing(sketch('a', []), threat(:you, :throws, :unpeg), threat(:bea, :throws, :throw))
   expect story(round.play(:throw(lane('e')))) == [(:you, :throw(lane('e'))), (:bea, :pass)]
   expect round.pledge(:bea) is :fired(_)
-  expect round.post(threat(:you, :throws, :throw)) fails PostRefusal.already_posted
+  expect round.post(threat(:you, :throws, :throw)) fails Refusal.already_posted
 }
 
 test "nobody threatens themselves, and an illegal move doesn't use the turn" {
   var round = Round(sketch('a', []), :you)
-  expect round.post(threat(:you, :throws, :throw)) fails PostRefusal.against_self
+  expect round.post(threat(:you, :throws, :throw)) fails Refusal.against_self
   expect round.play(:hang(:sock, peg("a1"))) fails :not_in_basket(:sock)
   expect round == Round(sketch('a', []), :you)
 }
 
 test "a threat needs its target to have a turn to come" {
   var round = Round(sketch('a', []), :you, turns: 2)
-  expect round.post(threat(:cal, :throws, :throw)) fails PostRefusal.too_late(:cal)
+  expect round.post(threat(:cal, :throws, :throw)) fails Refusal.too_late(:cal)
   round.post(threat(:bea, :throws, :throw))
   _ = round.play(:pass)
-  expect round.post(threat(:you, :throws, :throw)) fails PostRefusal.too_late(:you)
+  expect round.post(threat(:you, :throws, :throw)) fails Refusal.too_late(:you)
 }

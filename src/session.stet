@@ -4,10 +4,10 @@ import ./computer { plan_turn }
 import ./game { Game, round_count }
 import ./moves { Move, Refusal, is_legal }
 import ./narration {
-  does, subject, tell_deed, tell_firing, tell_foreseen, tell_motive, tell_posting,
+  does, subject, tell_deed, tell_firing, tell_foreseen, tell_motive, tell_posting, tell_refusal,
 }
 import ./picture { basket, draw_stakes, draw_yard }
-import ./round { Choice, PostRefusal, Round, keeps_threats, turns_each }
+import ./round { Choice, Round, keeps_threats, turns_each }
 import ./spelling { spell_turn }
 import ./threats { Deed, Threat }
 import ./trials { after_playing, after_posting, possible_threats }
@@ -92,8 +92,7 @@ pub fn Session.respond(edit self, line: Str) -> List<Text> {
   @obey(commands.parse(line), edit out) catch problem {
     out.push(match problem {
       commands.Mistake(mistake) => mistake.advice
-      Refusal(refusal) => narration.tell_refusal(refusal)
-      PostRefusal(refusal) => narration.tell_post_refusal(refusal)
+      Refusal(refusal) => tell_refusal(refusal)
     })
   }
 
@@ -295,12 +294,8 @@ fn Session.play_list(edit self, turns: [Choice], edit out: List<Text>) -> Size {
 
       prove not is_ambushed(@armed(choice).round, choice.move, seen)
       @take_turn(choice, edit out)
-    } catch problem {
-      out.push(match problem {
-        Refusal(refusal) => narration.tell_refusal(refusal)
-        PostRefusal(refusal) => narration.tell_post_refusal(refusal)
-      })
-
+    } catch refusal {
+      out.push(tell_refusal(refusal))
       return played
     }
   }
@@ -657,9 +652,9 @@ spec fn why_stopped(round: Round, unplayed: [Choice]) -> [Text] {
   if round.is_over() {
     []
   } else if next.threat is some(threat) and round.post_refusal(threat.target) is some(reason) {
-    [narration.tell_post_refusal(reason)]
+    [tell_refusal(reason)]
   } else if moves.refusal(round.yard, round.mover, next.move) is some(reason) {
-    [narration.tell_refusal(reason)]
+    [tell_refusal(reason)]
   } else {
     [new_threat_notice]
   }
