@@ -1,9 +1,11 @@
-// Puts moves, threats and refusals into sentences.
-import ./computer { Posting }
+// Puts the game into sentences: its threats, moves, hints, refusals, prompts and results.
+import ./computer { Plan, Posting }
+import ./game { Game }
 import ./moves { Move, Refusal }
-import ./spelling { lane_name, peg_name }
+import ./round { Round, turns_each }
+import ./spelling { lane_name, peg_name, spell_turn }
 import ./threats { Condition, Deed, Penalty, Threat }
-import ./yard { Neighbor, Peg, Yard }
+import ./yard { Neighbor, Peg, Yard, neighbor_count }
 
 pub table subject(who: Neighbor) -> Str {
   :you => "You"
@@ -64,7 +66,7 @@ pub fn tell_threat(maker: Neighbor, threat: Threat) -> Text {
   "{subject(maker)} to {object(threat.target)}: {wording(threat)}"
 }
 
-// What a computer neighbor saw when it looked ahead.
+// What a computer neighbor saw in its forecast.
 pub fn tell_motive(maker: Neighbor, posting: Posting) -> Text {
   target = object(posting.threat.target)
   match posting.motive {
@@ -120,6 +122,24 @@ pub fn tell_firing(threat: Threat, deed: Deed) -> Text {
   "{fires}! {tell_deed(deed)}{ouch}"
 }
 
+// Tells of a move and each threat that it set off, given the round as they left it.
+pub fn tell_chain(deeds: [Deed], reached: Round) -> List<Text> {
+  var lines: List<Text> = [tell_deed(deeds[0])]
+  for deed in deeds[1..] {
+    :fired(threat) = reached.pledge(deed.actor) else panic("only a threat forces a deed")
+    lines.push(tell_firing(threat, deed))
+  }
+
+  lines
+}
+
+// A hint is what a computer neighbor would plan in the player's place.
+pub fn tell_hint(plan: Plan) -> List<Text> {
+  hint = "Hint: {spell_turn(plan.choice())}"
+  posting = plan.posting else return [hint]
+  [hint, tell_motive(:you, posting)]
+}
+
 // Marks each line that a turn would print, so that it can't be taken for the real thing.
 pub fn tell_foreseen(printed: [Text]) -> List<Text> {
   var lines: List<Text> = ["If you did that:"]
@@ -142,5 +162,27 @@ pub fn tell_refusal(refusal: Refusal) -> Text {
     :against_self => "You can only threaten bea or cal."
     :too_late(target) => "It's too late: {object(target)} has no turn left in this round."
     :nobody_left => "It's too late: nobody has a turn left in this round."
+  }
+}
+
+pub fn tell_prompt(round: Round) -> Text {
+  if round.is_over() { return "> Press Enter for the next round." }
+  turn = turns_each - (round.turns_left - 1) / neighbor_count
+  threat = if round.any_post_refusal() is none { "threat, " } else { "" }
+  "> Your turn {turn} of {turns_each}: {threat}hang, move, unpeg, throw, pass, try, hint or help"
+}
+
+// The game's totals already include this round.
+pub fn tell_scores(game: Game, finished: Round) -> List<Text> {
+  Neighbor.all.map(who => {
+    "{does(who, "score")} {finished.yard.dry_points(who)}, for a total of {game.score(who)}."
+  })
+}
+
+pub fn tell_verdict(leaders: [Neighbor]) -> Text {
+  match leaders {
+    [winner] => "{does(winner, "win")}, with the driest washing in the yard!"
+    [one, other] => "{subject(one)} and {subject(other)} share the win."
+    else => "All three of you share the win. The dog is delighted."
   }
 }

@@ -143,3 +143,13 @@ test tell_refusal {
   :against_self   => "You can only threaten bea or cal."
   :too_late(:cal) => "It's too late: Cal has no turn left in this round."
 }
+
+test tell_verdict {
+  [:you]             => "You win, with the driest washing in the yard!"
+  [:bea]             => "Bea wins, with the driest washing in the yard!"
+  [:cal]             => "Cal wins, with the driest washing in the yard!"
+  [:you, :bea]       => "You and Bea share the win."
+  [:you, :cal]       => "You and Cal share the win."
+  [:bea, :cal]       => "Bea and Cal share the win."
+  [:you, :bea, :cal] => "All three of you share the win. The dog is delighted."
+}

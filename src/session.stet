@@ -4,12 +4,12 @@ import ./computer { plan_turn }
 import ./game { Game, round_count }
 import ./moves { Move, Refusal, is_legal }
 import ./narration {
-  does, subject, tell_deed, tell_firing, tell_foreseen, tell_motive, tell_posting, tell_refusal,
+  does, subject, tell_chain, tell_foreseen, tell_hint, tell_motive, tell_posting, tell_prompt,
+  tell_refusal, tell_scores, tell_verdict,
 }
 import ./picture { basket, draw_stakes, draw_yard }
-import ./round { Choice, Round, keeps_threats, turns_each }
-import ./spelling { spell_turn }
-import ./threats { Deed, Threat }
+import ./round { Choice, Round, keeps_threats }
+import ./threats { Threat }
 import ./trials { after_playing, after_posting, possible_threats }
 import ./weighing { Comparison, Effect, Replies, Row, compare, effect_of, is_best_first }
 import ./yard { Neighbor, neighbor_count }
@@ -42,7 +42,7 @@ pub fn Session.start(seed: u64, edit out: List<Text>) -> Session {
   game = Game(seed)
   var session = Session { game, round: game.next_round() else panic("a new game has a round") }
   session.open_round(edit out)
-  session.prompt(edit out)
+  out.push(tell_prompt(session.round))
   session
 }
 
@@ -96,7 +96,7 @@ pub fn Session.respond(edit self, line: Str) -> List<Text> {
     })
   }
 
-  if not @is_finished { @prompt(edit out) }
+  if not @is_finished { out.push(tell_prompt(@round)) }
   out
 }
 
@@ -213,7 +213,7 @@ fn Session.obey(edit self, command: commands.Command, edit out: List<Text>) {
     :preview(choice) => out.append(@preview(choice))
     :foresee(choice) => out.append(tell_foreseen(@after_turn(choice).lines))
     :weigh(move) => out.append(@weigh(move).draw())
-    :hint => out.append(@hint())
+    :hint => out.append(tell_hint(plan_turn(@game, @round)))
     :proceed => if @round.is_over() {
       @round = @game.next_round() else panic("the last shake finishes the session")
       @open_round(edit out)
@@ -447,27 +447,6 @@ fn Session.preview(self, choice: Choice) -> List<Text> {
   lines
 }
 
-// What a computer neighbor would do in the player's place.
-fn Session.hint(self) -> List<Text> {
-  plan = plan_turn(@game, @round)
-  turn = spell_turn(plan.choice())
-  posting = plan.posting else return ["Hint: {turn}"]
-  ["Hint: {turn}", tell_motive(:you, posting)]
-}
-
-fn Session.prompt(self, edit out: List<Text>) {
-  if @round.is_over() {
-    out.push("> Press Enter for the next round.")
-    return
-  }
-
-  turn = turns_each - (@round.turns_left - 1) / neighbor_count
-  threat = if @round.any_post_refusal() is none { "threat, " } else { "" }
-  out.push(
-    "> Your turn {turn} of {turns_each}: {threat}hang, move, unpeg, throw, pass, try, hint or help"
-  )
-}
-
 fn Session.open_round(edit self, edit out: List<Text>) {
   claim tells_news(old @round, @round, old out, out)
   claim @awaits_player()
@@ -501,16 +480,6 @@ fn Session.play(edit self, move: Move, edit out: List<Text>) {
 
   deeds = @round.play(move)
   out.append(tell_chain(deeds, @round))
-}
-
-fn tell_chain(deeds: [Deed], after: Round) -> List<Text> {
-  var lines: List<Text> = [tell_deed(deeds[0])]
-  for deed in deeds[1..] {
-    :fired(threat) = after.pledge(deed.actor) else panic("only a threat forces a deed")
-    lines.push(tell_firing(threat, deed))
-  }
-
-  lines
 }
 
 // Goes on until the player's turn, or the end of the round.
@@ -585,14 +554,14 @@ fn Session.show_yard(self, edit out: List<Text>) {
   out.push("")
   out.append(draw_yard(@round.yard, if @round.is_over() { :shaking } else { :dripping }))
   out.push("")
-  out.append(if @round.is_over() { @scores() } else { draw_stakes(@game, @round) })
+  out.append(if @round.is_over() { tell_scores(@game, @round) } else { draw_stakes(@game, @round) })
 }
 
 fn Session.shake(edit self, edit out: List<Text>) {
   // The winner is named from the totals, once this round has been added to them.
   claim is_counted(@round, old @game, @game)
   claim if @game.next_round() is none {
-    @is_finished and out.last() == verdict(@game.leaders())
+    @is_finished and out.last() == tell_verdict(@game.leaders())
   } else {
     @is_finished == old @is_finished
   }
@@ -603,22 +572,8 @@ fn Session.shake(edit self, edit out: List<Text>) {
   @show_yard(edit out)
   if @game.next_round() is none {
     out.push("")
-    out.push(verdict(@game.leaders()))
+    out.push(tell_verdict(@game.leaders()))
     @is_finished = true
-  }
-}
-
-fn Session.scores(self) -> List<Text> {
-  Neighbor.all.map(who => {
-    "{does(who, "score")} {@round.yard.dry_points(who)}, for a total of {@game.score(who)}."
-  })
-}
-
-fn verdict(leaders: [Neighbor]) -> Text {
-  match leaders {
-    [winner] => "{does(winner, "win")}, with the driest washing in the yard!"
-    [one, other] => "{subject(one)} and {subject(other)} share the win."
-    else => "All three of you share the win. The dog is delighted."
   }
 }
 

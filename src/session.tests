@@ -5,9 +5,10 @@ import ./computer { Posting }
 import ./game { in_last_round }
 import ./moves { after_move, legal_moves }
 import ./referee { close_ending, next_rounds, played, result_of, standing, sure_result }
+import ./round { turns_each }
 import ./sketch { lane, peg, sketch }
 import ./spectator { announced_deed, follow }
-import ./spelling { spell_move, spell_threat }
+import ./spelling { spell_move, spell_threat, spell_turn }
 import ./threats { Condition, Penalty }
 import ./yard { Yard, all_pegs }
 
@@ -158,16 +159,6 @@ test "typing what the hints say plays a whole game" {
   }
 
   expect turns == 12
-}
-
-test verdict {
-  [:you]             => "You win, with the driest washing in the yard!"
-  [:bea]             => "Bea wins, with the driest washing in the yard!"
-  [:cal]             => "Cal wins, with the driest washing in the yard!"
-  [:you, :bea]       => "You and Bea share the win."
-  [:you, :cal]       => "You and Cal share the win."
-  [:bea, :cal]       => "Bea and Cal share the win."
-  [:you, :bea, :cal] => "All three of you share the win. The dog is delighted."
 }
 
 test "the last shake gives each score and total, and the best total wins, not the best round" {
@@ -459,10 +450,9 @@ const until_second_round: List<Str> =
 
 // The reply as it's printed, without the prompt. The command has to change nothing.
 fn Session.look(self, line: Str) -> List<Text> {
-  var session = copy self, prompt = List<Text>()
-  @prompt(edit prompt)
+  var session = copy self
   reply = session.respond(line)
-  expect session == self and reply.ends_with(prompt)
+  expect session == self and reply.last() == tell_prompt(@round)
   as_printed(reply[..reply.size - 1])
 }
 
@@ -913,7 +903,7 @@ fn Session.expect_list_plays(self, turns: [Str], count: Size) {
     expected.append([new_threat_reason, "Turns not played: {turns.size - count}."])
   }
 
-  apart.prompt(edit expected)
+  expected.push(tell_prompt(apart.round))
   expect listed.respond(turns.join("; ")) == expected and listed == apart
 }
 
