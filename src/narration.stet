@@ -1,10 +1,11 @@
 // Puts the game into sentences: its threats, moves, hints, refusals, prompts and results.
-import ./computer { Plan, Posting }
+import ./computer { Motive, Plan, Posting }
 import ./game { Game }
 import ./moves { Move, Refusal }
 import ./round { Round, turns_each }
 import ./spelling { lane_name, peg_name, spell_turn }
 import ./threats { Condition, Deed, Penalty, Threat }
+import ./trials { Trial }
 import ./yard { Neighbor, Peg, Yard, neighbor_count }
 
 pub table subject(who: Neighbor) -> Str {
@@ -122,14 +123,32 @@ pub fn tell_firing(threat: Threat, deed: Deed) -> Text {
   "{fires}! {tell_deed(deed)}{ouch}"
 }
 
-// Tells of a move and each threat that it set off, given the round as they left it.
-pub fn tell_chain(deeds: [Deed], reached: Round) -> List<Text> {
-  var lines: List<Text> = [tell_deed(deeds[0])]
-  for deed in deeds[1..] {
-    :fired(threat) = reached.pledge(deed.actor) else panic("only a threat forces a deed")
-    lines.push(tell_firing(threat, deed))
+// Tells of a turn's threat and any motive for it, then its move, and then each threat that fired.
+pub fn tell_turn(trial: Trial, motive: Motive?) -> List<Text> {
+  chosen = trial.deeds[0]
+  var lines = List<Text>()
+  if trial.threat is some(threat) {
+    lines.push(tell_posting(chosen.actor, threat))
+    if motive is some(reason) {
+      lines.push(tell_motive(chosen.actor, Posting { threat, motive: reason }))
+    }
   }
 
+  lines.push(tell_deed(chosen))
+  for forced in trial.deeds[1..] {
+    :fired(threat) = trial.round.pledge(forced.actor) else panic("only a threat forces a deed")
+    lines.push(tell_firing(threat, forced))
+  }
+
+  lines
+}
+
+// What `try` shows. It only uses what's public, so the player could work it out.
+pub fn tell_preview(trial: Trial) -> List<Text> {
+  var lines: List<Text> = ["If you did that:"]
+  lines.append(tell_turn(trial, motive: none))
+  dry = Neighbor.all.map(who => "{subject(who)} {trial.round.yard.dry_points(who)}")
+  lines.push("Dry points would be: {dry.join(", ")}. Nothing has really happened yet.")
   lines
 }
 

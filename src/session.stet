@@ -1,16 +1,16 @@
 // A game in progress. It takes the player's lines and returns lines to print, using no ports.
 import ./commands
-import ./computer { plan_turn }
+import ./computer { Motive, plan_turn }
 import ./game { Game, round_count }
 import ./moves { Move, Refusal, is_legal }
 import ./narration {
-  does, subject, tell_chain, tell_foreseen, tell_hint, tell_motive, tell_posting, tell_prompt,
-  tell_refusal, tell_scores, tell_verdict,
+  does, tell_foreseen, tell_hint, tell_posting, tell_preview, tell_prompt, tell_refusal,
+  tell_scores, tell_turn, tell_verdict,
 }
 import ./picture { basket, draw_stakes, draw_yard }
 import ./round { Choice, Round, keeps_threats }
 import ./threats { Threat }
-import ./trials { after_playing, after_posting, possible_threats }
+import ./trials { after_playing, after_posting, possible_threats, try_turn }
 import ./weighing { Comparison, Effect, Replies, Row, compare, effect_of, is_best_first }
 import ./yard { Neighbor, neighbor_count }
 
@@ -29,7 +29,7 @@ type Sequel { session: Session, lines: List<Text>, replies: Replies }
 
 pub fn Session.start(seed: u64, edit out: List<Text>) -> Session {
   claim every maker: Neighbor { is_told(result.round, maker, out) }
-  claim before Session.play(session, _, lines) {
+  claim before Session.play(session, _, _, lines) {
     every maker: Neighbor { is_told(session.round, maker, lines) }
   }
 
@@ -55,7 +55,7 @@ pub fn Session.respond(edit self, line: Str) -> List<Text> {
   }
 
   // That comes before anyone makes another move, even a computer neighbor.
-  claim before Session.play(session, _, lines) {
+  claim before Session.play(session, _, _, lines) {
     every maker: Neighbor {
       is_told(session.round, maker, lines)
         or is_told_in_earlier_turn(session.round, maker)
@@ -64,7 +64,9 @@ pub fn Session.respond(edit self, line: Str) -> List<Text> {
   }
 
   // No move of the player's sets off a neighbor's threat that came after the line was typed.
-  claim before Session.play(session, move, _) { not is_ambushed(session.round, move, old @round) }
+  claim before Session.play(session, choice, _, _) {
+    not is_ambushed(session.round, choice, old @round)
+  }
 
   // Each round is counted once, as it ends. Only the third round or quitting ends the game.
   claim is_tallied(old self, self)
@@ -105,7 +107,7 @@ fn Session.obey(edit self, command: commands.Command, edit out: List<Text>) {
     is_told(@round, maker, out) or is_old_news(old @round, @round, maker)
   }
 
-  claim before Session.play(session, _, lines) {
+  claim before Session.play(session, _, _, lines) {
     every maker: Neighbor {
       is_told(session.round, maker, lines)
         or is_told_in_earlier_turn(session.round, maker)
@@ -113,7 +115,10 @@ fn Session.obey(edit self, command: commands.Command, edit out: List<Text>) {
     }
   }
 
-  claim before Session.play(session, move, _) { not is_ambushed(session.round, move, old @round) }
+  claim before Session.play(session, choice, _, _) {
+    not is_ambushed(session.round, choice, old @round)
+  }
+
   claim if (old self).awaits_player() { @awaits_player() }
   claim is_tallied(old self, self)
   claim @is_finished == (old @is_finished or command is :quit or ends_game(old self, self))
@@ -137,20 +142,18 @@ fn Session.obey(edit self, command: commands.Command, edit out: List<Text>) {
 
   // The only move that's made or foreseen for the player is the one that was typed, under any
   // threat that was typed with it. Making it takes one turn.
-  claim before Session.play(session, move, _) {
+  claim before Session.play(session, choice, _, _) {
     session.round.mover != :you
-      or command is :play(choice) | :foresee(choice)
-        and move == choice.move
-        and session == (old self).armed(choice)
-      or command == :weigh(move)
-      or command is :play_list(turns) and turns.any(choice => choice.move == move)
+      or command is :play(typed) | :foresee(typed) and choice == typed and session == old self
+      or command == :weigh(choice.move)
+      or command is :play_list(turns) and turns.has(choice)
   }
 
   claim if succeeds
       and (old self).awaits_player()
       and not (old @round).is_over()
       and command is :play(choice) {
-    Session.play(move: choice.move) returned _
+    Session.play(choice: choice) returned _
       and @round.turns_left == max(old @round.turns_left - 3, 0)
   }
 
@@ -241,7 +244,7 @@ fn Session.play_list(edit self, turns: [Choice], edit out: List<Text>) -> Size {
   claim if result < turns.size and (old self).awaits_player() {
     @round.is_over()
       or is_refused(@round, turns[result])
-      or is_ambushed(@armed(turns[result]).round, turns[result].move, old @round)
+      or is_ambushed(@round, turns[result], old @round)
   }
 
   // It never goes on after a refusal or the shake.
@@ -256,12 +259,15 @@ fn Session.play_list(edit self, turns: [Choice], edit out: List<Text>) -> Size {
   claim @is_finished == (old @is_finished or ends_game(old self, self))
   claim posted(@round, :you) == posted(old @round, :you)
     or turns.any(choice => posted(@round, :you) == choice.threat)
-  claim before Session.play(session, move, _) { not is_ambushed(session.round, move, old @round) }
-  claim before Session.play(session, move, _) {
-    session.round.mover != :you or turns.any(choice => choice.move == move)
+  claim before Session.play(session, choice, _, _) {
+    not is_ambushed(session.round, choice, old @round)
   }
 
-  claim before Session.play(session, _, lines) {
+  claim before Session.play(session, choice, _, _) {
+    session.round.mover != :you or turns.has(choice)
+  }
+
+  claim before Session.play(session, _, _, lines) {
     every maker: Neighbor {
       is_told(session.round, maker, lines)
         or is_told_in_earlier_turn(session.round, maker)
@@ -292,7 +298,7 @@ fn Session.play_list(edit self, turns: [Choice], edit out: List<Text>) -> Size {
         return played
       }
 
-      prove not is_ambushed(@armed(choice).round, choice.move, seen)
+      prove not is_ambushed(@round, choice, seen)
       @take_turn(choice, edit out)
     } catch refusal {
       out.push(tell_refusal(refusal))
@@ -306,10 +312,8 @@ fn Session.play_list(edit self, turns: [Choice], edit out: List<Text>) -> Size {
 // Whether this turn's move, or a forced move after it, would fire a threat that a neighbor has
 // posted since the round was seen. It fails if the turn is refused.
 fn sets_off_unseen(round: Round, choice: Choice, seen: Round) -> Bool {
-  var trial = copy round
-  if choice.threat is some(threat) { trial.post(threat) }
-  deeds = trial.play(choice.move)
-  deeds[1..].any(forced => forced.actor != :you and seen.pledge(forced.actor) is :unposted)
+  trial = try_turn(round, choice)
+  trial.deeds[1..].any(forced => forced.actor != :you and seen.pledge(forced.actor) is :unposted)
 }
 
 fn Session.take_turn(edit self, choice: Choice, edit out: List<Text>) {
@@ -321,8 +325,8 @@ fn Session.take_turn(edit self, choice: Choice, edit out: List<Text>) {
   out.extend(sequel.lines)
 }
 
-// Plays the turn on a copy, so a threat isn't left posted if its move is refused. A real turn and a
-// look ahead both come from here, so they can't differ.
+// Plays the player's turn and the neighbors' replies on a copy. A real turn and a look ahead both
+// come from here, so they can't differ.
 fn Session.after_turn(self, choice: Choice) -> Sequel {
   claim fails == is_refused(@round, choice)
   claim if succeeds {
@@ -336,22 +340,18 @@ fn Session.after_turn(self, choice: Choice) -> Sequel {
     }
   }
 
-  claim before Session.play(trial, move, _) {
-    trial.round.mover != :you
-      or move == choice.move
-        and (if choice.threat is some(threat) { @round.post_refusal(threat.target) is none })
-        and trial == @armed(choice)
+  claim before Session.play(trial, played, _, _) {
+    trial.round.mover != :you or played == choice and trial == self
   }
 
-  claim before Session.play(trial, _, told) {
+  claim before Session.play(trial, _, _, told) {
     every maker: Neighbor {
       is_told(trial.round, maker, told) or is_old_news(@round, trial.round, maker)
     }
   }
 
   var session = copy self, lines = List<Text>()
-  if choice.threat is some(threat) { session.post(threat, edit lines) }
-  session.play(choice.move, edit lines)
+  session.play(choice, none, edit lines)
   replies = session.let_neighbors_play(edit lines)
   Sequel { session, lines, replies }
 }
@@ -431,21 +431,7 @@ fn Session.effect(self, choice: Choice) -> Effect {
   effect_of(@game, sequel.session.round, sequel.replies)
 }
 
-// What this turn would set off. It only uses what's public, so the player could work it out.
-fn Session.preview(self, choice: Choice) -> List<Text> {
-  var trial = copy @round
-  var lines: List<Text> = ["If you did that:"]
-  if choice.threat is some(threat) {
-    trial.post(threat)
-    lines.push(tell_posting(trial.mover, threat))
-  }
-
-  deeds = trial.play(choice.move)
-  lines.append(tell_chain(deeds, trial))
-  dry = Neighbor.all.map(who => "{subject(who)} {trial.yard.dry_points(who)}")
-  lines.push("Dry points would be: {dry.join(", ")}. Nothing has really happened yet.")
-  lines
-}
+fn Session.preview(self, choice: Choice) -> List<Text> { tell_preview(try_turn(@round, choice)) }
 
 fn Session.open_round(edit self, edit out: List<Text>) {
   claim tells_news(old @round, @round, old out, out)
@@ -460,7 +446,7 @@ fn Session.open_round(edit self, edit out: List<Text>) {
   _ = @let_neighbors_play(edit out)
 }
 
-// Every threat goes through here, so it's announced before the next move is made.
+// Posts a threat that the player typed on a line of its own.
 fn Session.post(edit self, threat: Threat, edit out: List<Text>) {
   claim if succeeds {
     @round.pledge(@round.mover) == :armed(threat)
@@ -471,21 +457,34 @@ fn Session.post(edit self, threat: Threat, edit out: List<Text>) {
   out.push(tell_posting(@round.mover, threat))
 }
 
-fn Session.play(edit self, move: Move, edit out: List<Text>) {
-  claim Round.play.calls.size == 1
-  claim before Round.play(round, played) { round == old @round and played == move }
+// Plays one neighbor's turn. Every real move goes through here.
+fn Session.play(edit self, choice: Choice, motive: Motive?, edit out: List<Text>) {
+  claim Round.play.calls.size <= 1 and if succeeds { Round.play.calls.size == 1 }
+  claim before Round.play(round, move) {
+    (if choice.threat is some(threat) { (old @round).post_refusal(threat.target) is none })
+      and round == armed(old @round, choice)
+      and move == choice.move
+  }
 
   // A real move does just what the computer's trial of it did.
-  claim if succeeds { @round == after_playing(old @round, move) }
+  claim if succeeds {
+    @round == after_playing(armed(old @round, choice), choice.move)
+  }
 
-  deeds = @round.play(move)
-  out.append(tell_chain(deeds, @round))
+  // The turn's own threat is announced first, ahead of its move.
+  claim if succeeds and choice.threat is some(threat) {
+    out.starts_with(old out + [tell_posting(old @round.mover, threat)])
+  }
+
+  trial = try_turn(@round, choice)
+  out.append(tell_turn(trial, motive))
+  @round = trial.round
 }
 
 // Goes on until the player's turn, or the end of the round.
 fn Session.let_neighbors_play(edit self, edit out: List<Text>) -> Replies {
   claim tells_news(old @round, @round, old out, out)
-  claim before Session.play(session, _, lines) {
+  claim before Session.play(session, _, _, lines) {
     tells_news(old @round, session.round, old out, lines)
   }
 
@@ -497,26 +496,22 @@ fn Session.let_neighbors_play(edit self, edit out: List<Text>) -> Replies {
 
   // It never moves or threatens for the player.
   claim posted(@round, :you) == posted(old @round, :you)
-  claim before Session.play(session, _, _) { session.round.mover != :you }
+  claim before Session.play(session, _, _, _) { session.round.mover != :you }
   claim @round.turns_left == max(old @round.turns_left - (old @round).turns_until(:you), 0)
 
   // A neighbor posts and plays just what it planned from the real totals and the real round.
-  claim before Session.play(session, move, _) {
+  claim before Session.play(session, choice, _, _) {
     any plan_turn(game, round) returned plan {
       game == session.game
-        and move == plan.move
-        and session.round
-          == if plan.posting is some(posting) {
-            after_posting(round, posting.threat)
-          } else {
-            round
-          }
+        and round == session.round
+        and choice.threat == plan.posting?.threat
+        and choice.move == plan.move
     }
   }
 
   // It returns each move that was made, and none for a neighbor who had no turn.
-  claim every Session.play(played, move, _) returned _ {
-    result[Int(played.round.mover.next.next)] == move
+  claim every Session.play(played, choice, _, _) returned _ {
+    result[Int(played.round.mover.next.next)] == choice.move
   }
 
   claim every who: Neighbor {
@@ -535,15 +530,10 @@ fn Session.let_neighbors_play(edit self, edit out: List<Text>) -> Replies {
     }
 
     plan = plan_turn(@game, @round)
-    if plan.posting is some(posting) {
-      @post(posting.threat, edit out) catch _ { panic("a neighbor only plans a legal threat") }
-      out.push(tell_motive(@round.mover, posting))
-    }
-
-    prove tells_news(old @round, @round, old out, out)
-    prove posted(@round, :you) == posted(old @round, :you)
     replies[Int(@round.mover)] = plan.move
-    @play(plan.move, edit out) catch _ { panic("a neighbor only plans a legal move") }
+    @play(plan.choice(), plan.posting?.motive, edit out) catch _ {
+      panic("a neighbor only plans a legal turn")
+    }
   }
 
   if @round.is_over() { @shake(edit out) } else { @show_yard(edit out) }
@@ -579,10 +569,9 @@ fn Session.shake(edit self, edit out: List<Text>) {
 
 spec fn Session.awaits_player(self) -> Bool { @round.is_over() or @round.mover == :you }
 
-// The session as it is when this choice's move is made.
-spec fn Session.armed(self, choice: Choice) -> Session {
-  threat = choice.threat else return self
-  Session { ..self, round: after_posting(@round, threat) }
+// The round as it is when this choice's move is made.
+spec fn armed(round: Round, choice: Choice) -> Round {
+  if choice.threat is some(threat) { after_posting(round, threat) } else { round }
 }
 
 // The session once these turns have been played, each as it would be on a line of its own.
@@ -616,14 +605,14 @@ spec fn why_stopped(round: Round, unplayed: [Choice]) -> [Text] {
 }
 
 // The player's move fires a neighbor's threat that wasn't armed in the round as they last saw it.
-spec fn is_ambushed(round: Round, move: Move, seen: Round) -> Bool {
+spec fn is_ambushed(round: Round, choice: Choice, seen: Round) -> Bool {
   round.mover == :you
     and not round.is_over()
-    and is_legal(round.yard, :you, move)
+    and not is_refused(round, choice)
     and any maker: Neighbor {
       maker != :you
         and round.pledge(maker) is :armed(threat)
-        and after_playing(round, move).pledge(maker) == :fired(threat)
+        and after_playing(armed(round, choice), choice.move).pledge(maker) == :fired(threat)
         and seen.pledge(maker) != :armed(threat)
     }
 }

@@ -4,6 +4,7 @@ import sha256
 import ./computer { Posting }
 import ./game { in_last_round }
 import ./moves { after_move, legal_moves }
+import ./narration { tell_motive }
 import ./referee { close_ending, next_rounds, played, result_of, standing, sure_result }
 import ./round { turns_each }
 import ./sketch { lane, peg, sketch }

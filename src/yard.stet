@@ -89,6 +89,8 @@ pub fn points(kind: Kind, line: Line) -> Int { kind.worth * sunshine(line) }
 
 // Twice as much as this neighbor is ahead of the average of the other two, so it's a whole number.
 pub fn lead(scores: Scores, who: Neighbor) -> Int {
+  claim result == 2 * scores[Int(who)] - scores[Int(who.next)] - scores[Int(who.next.next)]
+
   neighbor_count * scores[Int(who)] - scores.sum()
 }
 
