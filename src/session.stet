@@ -14,11 +14,11 @@ import ./trials { after_playing, after_posting, possible_threats, try_turn }
 import ./weighing { Comparison, Effect, Replies, Row, compare, effect_of, is_best_first }
 import ./yard { Neighbor, neighbor_count }
 
-const help: Str = embed "help.txt"
-const shake_notice: Str = "The dog plants his feet, and SHAKES!"
+part session/lists, session/looking_ahead
 
-const new_threat_notice: Str =
-  "Your next turn would set off a new threat. Type it again if you still want it."
+const help: Str = embed "help.txt"
+
+const shake_notice: Str = "The dog plants his feet, and SHAKES!"
 
 pub type Session { game: Game, round: Round, pub readonly is_finished: Bool = false }
   // A round is only replaced once it's over, so starting again can't take a threat back.
@@ -214,7 +214,7 @@ fn Session.obey(edit self, command: commands.Command, edit out: List<Text>) {
     }
     :post(threat) => @post(threat, edit out)
     :preview(choice) => out.append(@preview(choice))
-    :foresee(choice) => out.append(tell_foreseen(@after_turn(choice).lines))
+    :foresee(choice) => out.append(@foresee(choice))
     :weigh(move) => out.append(@weigh(move).draw())
     :hint => out.append(tell_hint(plan_turn(@game, @round)))
     :proceed => if @round.is_over() {
@@ -228,92 +228,6 @@ fn Session.obey(edit self, command: commands.Command, edit out: List<Text>) {
       @is_finished = true
     }
   }
-}
-
-// Plays the turns in order, until one is refused, the dog shakes, or the next would set off a
-// threat that the player couldn't have seen when they typed it. Returns how many were played.
-fn Session.play_list(edit self, turns: [Choice], edit out: List<Text>) -> Size {
-  // The turns that are played do and print just what they would one at a time. If any are left, the
-  // player is shown why: by the shake, or else by one more line.
-  claim result <= turns.size and self == (old self).after_each(turns[..result])
-  claim out
-    == old out + (old self).lines_of_each(turns[..result]) + why_stopped(@round, turns[result..])
-  claim if ends_round(old self, self) { out.has(shake_notice) }
-
-  // It only stops early for one of the three reasons.
-  claim if result < turns.size and (old self).awaits_player() {
-    @round.is_over()
-      or is_refused(@round, turns[result])
-      or is_ambushed(@round, turns[result], old @round)
-  }
-
-  // It never goes on after a refusal or the shake.
-  claim before Session.take_turn(session, _, _) {
-    Session.take_turn never failed and not session.round.is_over()
-  }
-
-  // What holds of one turn holds of them all together.
-  claim if (old self).awaits_player() { @awaits_player() }
-  claim keeps_threats(old @round, @round) and tells_news(old @round, @round, old out, out)
-  claim is_tallied(old self, self)
-  claim @is_finished == (old @is_finished or ends_game(old self, self))
-  claim posted(@round, :you) == posted(old @round, :you)
-    or turns.any(choice => posted(@round, :you) == choice.threat)
-  claim before Session.play(session, choice, _, _) {
-    not is_ambushed(session.round, choice, old @round)
-  }
-
-  claim before Session.play(session, choice, _, _) {
-    session.round.mover != :you or turns.has(choice)
-  }
-
-  claim before Session.play(session, _, _, lines) {
-    every maker: Neighbor {
-      is_told(session.round, maker, lines)
-        or is_told_in_earlier_turn(session.round, maker)
-        or is_old_news(old @round, session.round, maker)
-    }
-  }
-
-  seen = copy @round
-  for played, choice in turns {
-    invariant self == (old self).after_each(turns[..played])
-    invariant out == old out + (old self).lines_of_each(turns[..played])
-    invariant if ends_round(old self, self) { out.has(shake_notice) }
-    invariant if (old self).awaits_player() { @awaits_player() }
-    invariant keeps_threats(seen, @round) and tells_news(seen, @round, old out, out)
-    invariant every maker: Neighbor {
-      is_told_in_earlier_turn(@round, maker) or is_old_news(seen, @round, maker)
-    }
-
-    invariant is_tallied(old self, self)
-    invariant @is_finished == (old @is_finished or ends_game(old self, self))
-    invariant posted(@round, :you) == posted(seen, :you)
-      or turns.any(turn => posted(@round, :you) == turn.threat)
-
-    if @round.is_over() { return played }
-    {
-      if sets_off_unseen(@round, choice, seen) {
-        out.push(new_threat_notice)
-        return played
-      }
-
-      prove not is_ambushed(@round, choice, seen)
-      @take_turn(choice, edit out)
-    } catch refusal {
-      out.push(tell_refusal(refusal))
-      return played
-    }
-  }
-
-  turns.size
-}
-
-// Whether this turn's move, or a forced move after it, would fire a threat that a neighbor has
-// posted since the round was seen. It fails if the turn is refused.
-fn sets_off_unseen(round: Round, choice: Choice, seen: Round) -> Bool {
-  trial = try_turn(round, choice)
-  trial.deeds[1..].any(forced => forced.actor != :you and seen.pledge(forced.actor) is :unposted)
 }
 
 fn Session.take_turn(edit self, choice: Choice, edit out: List<Text>) {
@@ -355,83 +269,6 @@ fn Session.after_turn(self, choice: Choice) -> Sequel {
   replies = session.let_neighbors_play(edit lines)
   Sequel { session, lines, replies }
 }
-
-fn Session.weigh(self, move: Move) -> Comparison {
-  claim fails
-    == (@round.any_post_refusal() is not none or not is_legal(@round.yard, @round.mover, move))
-
-  // Each row is a turn that the player may take, and has what would follow from it.
-  claim if succeeds {
-    every row in result.rows {
-      choice = Choice { threat: row.threat, move }
-      not is_refused(@round, choice) and row.effect == @effect(choice)
-    }
-  }
-
-  // There's a row for no threat, and for each threat that would make a difference.
-  claim if succeeds { result.rows.any(row => row.threat is none) }
-  claim if succeeds {
-    every threat: Threat {
-      if @round.post_refusal(threat.target) is none {
-        result.rows.any(row => row.threat == threat)
-          or @effect(Choice { threat, move }) == @effect(Choice { threat: none, move })
-      }
-    }
-  }
-
-  // No other threat has one.
-  claim if succeeds {
-    every row in result.rows {
-      row.threat is none or row.effect != @effect(Choice { threat: none, move })
-    }
-  }
-
-  claim if succeeds { is_best_first(result.rows) }
-
-  if @round.any_post_refusal() is some(reason) { fail reason }
-  quiet = @effect(Choice { threat: none, move })
-  threats = possible_threats(@round)
-  threatened = threats.map(threat => Row { threat, effect: @effect(Choice { threat, move }) })
-  prove every at in 0..threats.size {
-    threatened[at].threat == threats[at] and threatened.has(threatened[at])
-  }
-
-  prove every row in threatened { not is_refused(@round, Choice { threat: row.threat, move }) }
-  comparison = compare(quiet, threatened)
-  prove every at in 0..threats.size {
-    comparison.rows.any(row => row.threat == threats[at]) or threatened[at].effect == quiet
-  }
-
-  comparison
-}
-
-fn Session.effect(self, choice: Choice) -> Effect {
-  claim if succeeds {
-    real = @after_turn(choice)
-    result.replies == real.replies
-      and result.fires == (real.session.round.pledge(:you) is :fired(_))
-      and every who: Neighbor {
-        result.dry_points[Int(who)] == real.session.round.yard.dry_points(who)
-      }
-  }
-
-  // The result is given just when the game would end, and goes by the totals that it would end
-  // with.
-  claim if succeeds and not @is_finished and @game.rounds_played < 3 {
-    end = @after_turn(choice).session
-    rival = max(end.game.score(:bea), end.game.score(:cal))
-    if end.is_finished {
-      result.outcome?.rank == 1 + (end.game.score(:you) - rival).sign()
-    } else {
-      result.outcome is none
-    }
-  }
-
-  sequel = @after_turn(choice)
-  effect_of(@game, sequel.session.round, sequel.replies)
-}
-
-fn Session.preview(self, choice: Choice) -> List<Text> { tell_preview(try_turn(@round, choice)) }
 
 fn Session.open_round(edit self, edit out: List<Text>) {
   claim tells_news(old @round, @round, old out, out)
@@ -572,49 +409,6 @@ spec fn Session.awaits_player(self) -> Bool { @round.is_over() or @round.mover =
 // The round as it is when this choice's move is made.
 spec fn armed(round: Round, choice: Choice) -> Round {
   if choice.threat is some(threat) { after_posting(round, threat) } else { round }
-}
-
-// The session once these turns have been played, each as it would be on a line of its own.
-spec fn Session.after_each(self, turns: [Choice]) -> Session {
-  last = turns.last() else return self
-  before = @after_each(turns[..turns.size - 1])
-  before.after_turn(last).session catch _ { before }
-}
-
-// All that those turns print, apart from the prompts.
-spec fn Session.lines_of_each(self, turns: [Choice]) -> [Text] {
-  last = turns.last() else return []
-  earlier = turns[..turns.size - 1]
-  sequel = @after_each(earlier).after_turn(last) catch _ { return @lines_of_each(earlier) }
-  @lines_of_each(earlier) + sequel.lines
-}
-
-// What a list has to add when it leaves these turns unplayed. The shake speaks for itself, and a
-// refusal comes before any threat that the turn would have set off.
-spec fn why_stopped(round: Round, unplayed: [Choice]) -> [Text] {
-  next = unplayed.first() else return []
-  if round.is_over() {
-    []
-  } else if next.threat is some(threat) and round.post_refusal(threat.target) is some(reason) {
-    [tell_refusal(reason)]
-  } else if moves.refusal(round.yard, round.mover, next.move) is some(reason) {
-    [tell_refusal(reason)]
-  } else {
-    [new_threat_notice]
-  }
-}
-
-// The player's move fires a neighbor's threat that wasn't armed in the round as they last saw it.
-spec fn is_ambushed(round: Round, choice: Choice, seen: Round) -> Bool {
-  round.mover == :you
-    and not round.is_over()
-    and not is_refused(round, choice)
-    and any maker: Neighbor {
-      maker != :you
-        and round.pledge(maker) is :armed(threat)
-        and after_playing(armed(round, choice), choice.move).pledge(maker) == :fired(threat)
-        and seen.pledge(maker) != :armed(threat)
-    }
 }
 
 spec fn is_refused(round: Round, choice: Choice) -> Bool {
