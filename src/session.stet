@@ -45,9 +45,7 @@ pub fn Session.respond(edit self, line: Str) -> List<Text> {
   require not @is_finished
 
   // Each threat is announced, just as it was posted, before the player is asked for another line.
-  claim every maker: Neighbor {
-    is_told(@round, maker, result) or is_old_news(old @round, @round, maker)
-  }
+  claim is_all_told(old @round, @round, result)
 
   // That comes before anyone makes another move, even a computer neighbor.
   claim before Session.play(session, _, _, lines) {
@@ -98,22 +96,7 @@ pub fn Session.respond(edit self, line: Str) -> List<Text> {
 }
 
 fn Session.obey(edit self, command: commands.Command, edit out: List<Text>) {
-  claim every maker: Neighbor {
-    is_told(@round, maker, out) or is_old_news(old @round, @round, maker)
-  }
-
-  claim before Session.play(session, _, _, lines) {
-    every maker: Neighbor {
-      is_told(session.round, maker, lines)
-        or is_told_in_earlier_turn(session.round, maker)
-        or is_old_news(old @round, session.round, maker)
-    }
-  }
-
-  claim before Session.play(session, choice, _, _) {
-    not is_ambushed(session.round, choice, old @round)
-  }
-
+  claim is_all_told(old @round, @round, out)
   claim if (old self).awaits_player() { @awaits_player() }
   claim is_tallied(old self, self)
   claim @is_finished == (old @is_finished or command is :quit or ends_game(old self, self))

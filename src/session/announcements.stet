@@ -20,11 +20,16 @@ spec fn is_old_news(before: Round, after: Round, maker: Neighbor) -> Bool {
   posted(after, maker) == posted(before, maker) and after.turns_left <= before.turns_left
 }
 
+// Each threat that has been posted in between is announced in these lines.
+spec fn is_all_told(before: Round, after: Round, lines: [Text]) -> Bool {
+  every maker: Neighbor {
+    is_told(after, maker, lines) or is_old_news(before, after, maker)
+  }
+}
+
 // Play went on within one round, no line was dropped, and each new threat was announced.
 spec fn tells_news(before: Round, after: Round, earlier: [Text], lines: [Text]) -> Bool {
   after.turns_left <= before.turns_left
     and (every line in earlier { lines.has(line) })
-    and every maker: Neighbor {
-      is_told(after, maker, lines) or is_old_news(before, after, maker)
-    }
+    and is_all_told(before, after, lines)
 }

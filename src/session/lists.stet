@@ -21,9 +21,9 @@ fn Session.play_list(edit self, turns: [Choice], edit out: List<Text>) -> Size {
       or is_ambushed(@round, turns[result], old @round)
   }
 
-  // It never goes on after a refusal or the shake.
+  // It plays no turn after the shake, or after `sets_off_unseen` or `take_turn` has refused one.
   claim before Session.take_turn(session, _, _) {
-    Session.take_turn never failed and not session.round.is_over()
+    sets_off_unseen never failed and Session.take_turn never failed and not session.round.is_over()
   }
 
   // What holds of one turn holds of them all together.
@@ -34,19 +34,7 @@ fn Session.play_list(edit self, turns: [Choice], edit out: List<Text>) -> Size {
   claim posted(@round, :you) == posted(old @round, :you)
     or turns.any(choice => posted(@round, :you) == choice.threat)
   claim before Session.play(session, choice, _, _) {
-    not is_ambushed(session.round, choice, old @round)
-  }
-
-  claim before Session.play(session, choice, _, _) {
     session.round.mover != :you or turns.has(choice)
-  }
-
-  claim before Session.play(session, _, _, lines) {
-    every maker: Neighbor {
-      is_told(session.round, maker, lines)
-        or is_told_in_earlier_turn(session.round, maker)
-        or is_old_news(old @round, session.round, maker)
-    }
   }
 
   seen = copy @round

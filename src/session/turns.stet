@@ -21,22 +21,13 @@ fn Session.after_turn(self, choice: Choice) -> Sequel {
     any Session.let_neighbors_play returned made { result.replies == made }
   }
 
-  claim if succeeds {
-    every maker: Neighbor {
-      is_told(result.session.round, maker, result.lines)
-        or is_old_news(@round, result.session.round, maker)
-    }
-  }
+  claim if succeeds { is_all_told(@round, result.session.round, result.lines) }
 
   claim before Session.play(trial, played, _, _) {
     trial.round.mover != :you or played == choice and trial == self
   }
 
-  claim before Session.play(trial, _, _, told) {
-    every maker: Neighbor {
-      is_told(trial.round, maker, told) or is_old_news(@round, trial.round, maker)
-    }
-  }
+  claim before Session.play(trial, _, _, told) { is_all_told(@round, trial.round, told) }
 
   var session = copy self, lines = List<Text>()
   session.play(choice, none, edit lines)
