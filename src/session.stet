@@ -1,5 +1,5 @@
 // A game in progress. It takes the player's lines and returns lines to print, using no ports.
-import ./commands
+import ./commands { Command }
 import ./computer { Motive, plan_turn }
 import ./game { Game, round_count }
 import ./moves { Move, Refusal, is_legal }
@@ -14,7 +14,8 @@ import ./trials { after_playing, after_posting, possible_threats, try_turn }
 import ./weighing { Comparison, Effect, Replies, Row, compare, effect_of, is_best_first }
 import ./yard { Neighbor, neighbor_count }
 
-part session/turns, session/rounds, session/lists, session/looking_ahead, session/announcements
+part session/turns, session/rounds, session/lists, session/looking_ahead
+part session/announcements, session/obedience
 
 const help: Str = embed "help.txt"
 
@@ -95,92 +96,26 @@ pub fn Session.respond(edit self, line: Str) -> List<Text> {
   out
 }
 
-fn Session.obey(edit self, command: commands.Command, edit out: List<Text>) {
-  claim is_all_told(old @round, @round, out)
+fn Session.obey(edit self, command: Command, edit out: List<Text>) {
+  // These are what `respond` needs to know.
+  claim is_all_told(old @round, @round, out) and is_tallied(old self, self)
   claim if (old self).awaits_player() { @awaits_player() }
-  claim is_tallied(old self, self)
   claim @is_finished == (old @is_finished or command is :quit or ends_game(old self, self))
 
-  // A move or a threat is refused just when the rules refuse it, and then nothing changes.
-  claim fails
-    == (not (old @round).is_over() and match command {
-      :play(choice) | :preview(choice) | :foresee(choice) => is_refused(old @round, choice)
-      :weigh(move) => (old @round).any_post_refusal() is not none
-        or not is_legal(old @round.yard, old @round.mover, move)
-      :post(threat) => (old @round).post_refusal(threat.target) is not none
-      else => false
-    })
+  // A command is refused just when the rules refuse it. That changes nothing, and nor does looking.
+  claim fails == is_command_refused(old @round, command)
+  claim if fails or is_only_a_look(command) { self == old self }
 
-  claim if fails { self == old self }
-
-  // Looking is free.
-  claim if command is :preview(_) | :foresee(_) | :weigh(_) | :hint | :show_yard | :help {
-    self == old self
-  }
-
-  // The only move that's made or foreseen for the player is the one that was typed, under any
-  // threat that was typed with it. Making it takes one turn.
-  claim before Session.play(session, choice, _, _) {
-    session.round.mover != :you
-      or command is :play(typed) | :foresee(typed) and choice == typed and session == old self
-      or command == :weigh(choice.move)
-      or command is :play_list(turns) and turns.has(choice)
-  }
-
-  claim if succeeds
-      and (old self).awaits_player()
-      and not (old @round).is_over()
-      and command is :play(choice) {
-    Session.play(choice: choice) returned _
-      and @round.turns_left == max(old @round.turns_left - 3, 0)
-  }
-
-  // The threat that's armed is the one that was typed, and posting it costs no turn.
-  claim if succeeds and not (old @round).is_over() and command is :post(threat) {
-    @round.pledge(@round.mover) == :armed(threat)
-      and @round.mover == old @round.mover
-      and @round.turns_left == old @round.turns_left
-  }
-
-  // So is one that was typed with a move, which leaves no half of a turn undone.
-  claim if succeeds
-      and (old self).awaits_player()
-      and not (old @round).is_over()
-      and command is :play(choice)
-      and choice.threat is some(threat) {
-    posted(@round, :you) == threat
-  }
-
-  // What's foreseen or weighed for a turn is what playing it prints and does.
+  // Any other does what it says, and nothing else moves or threatens in the player's name.
   claim if succeeds and not (old @round).is_over() {
-    match command {
-      :play(choice) => self == (old self).after_turn(choice).session
-        and out == old out + (old self).after_turn(choice).lines
-      :foresee(choice) => out == old out + tell_foreseen((old self).after_turn(choice).lines)
-      :weigh(move) => out == old out + (old self).weigh(move).draw()
-      else => true
-    }
+    is_obeyed(command, old self, self, old out, out)
   }
 
-  // The list that's played is the one that was typed, and nothing else is done for it.
-  claim if not (old @round).is_over() and command is :play_list(turns) {
-    any Session.play_list(_, given, _) returned played {
-      given == turns
-        and self == (old self).after_each(turns[..played])
-        and out.starts_with(
-          old out + (old self).lines_of_each(turns[..played]) + why_stopped(@round, turns[played..])
-        )
-    }
+  claim before Session.play(session, choice, _, _) {
+    session.round.mover != :you or asks_for(command, choice, old self, session)
   }
 
-  claim if command is :play_list(_) and ends_round(old self, self) { out.has(shake_notice) }
-
-  // Nothing else posts a threat in the player's name.
-  claim if command is not :post(_) and posted(@round, :you) is not none {
-    posted(@round, :you) == posted(old @round, :you)
-      or command is :play(choice) and posted(@round, :you) == choice.threat
-      or command is :play_list(turns) and turns.any(choice => posted(@round, :you) == choice.threat)
-  }
+  claim posts_only_what_was_typed(command, old @round, @round)
 
   match command {
     :play(_) | :play_list(_) | :post(_) | :preview(_) | :foresee(_) | :weigh(_) | :hint
