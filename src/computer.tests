@@ -1,16 +1,9 @@
 import ./referee { close_ending }
-import ./sketch { sketch }
+import ./sketch { all_hung }
 import ./threats { Condition, Penalty }
 
-// Bea, Cal and you each have one more turn. Nobody has anything left to hang.
-fn bea_then_you(dog: Char, washing: [Str]) -> Round {
-  var yard = sketch(dog, washing)
-  yard.baskets = [[0; 3]; 3]
-  Round(yard, :bea, turns: 3)
-}
-
 test "a neighbor posts a threat that stops you soaking their sheets" {
-  round = bea_then_you('a', ["a1 you sheet", "d1 bea sheet", "e1 bea sheet"])
+  round = Round(all_hung('a', ["a1 you sheet", "d1 bea sheet", "e1 bea sheet"]), :bea, turns: 3)
   plan = plan_turn(Game(0), round)
   posting = plan.posting else panic("no threat was posted")
   expect posting.threat.target == :you
@@ -18,7 +11,8 @@ test "a neighbor posts a threat that stops you soaking their sheets" {
 }
 
 test "a neighbor with nothing at stake posts no threat" {
-  expect plan_turn(Game(0), bea_then_you('a', [])) == Plan { posting: none, move: :pass }
+  round = Round(all_hung('a', []), :bea, turns: 3)
+  expect plan_turn(Game(0), round) == Plan { posting: none, move: :pass }
 }
 
 test "at its last chance, a neighbor posts a threat just if one would gain, and picks the best" {

@@ -64,7 +64,7 @@ pub fn next_rounds(round: Round) -> List<Round> {
 }
 
 // This is 2 for an outright win, 1 for a shared one and 0 for neither.
-pub fn result_of(game: Game, finished: Round, who: Neighbor) -> Int {
+pub fn result_rank(game: Game, finished: Round, who: Neighbor) -> Int {
   [own, next, last] = [who, who.next, who.next.next].map(
     owner => game.score(owner) + finished.yard.dry_points(owner)
   ) else panic("three play")
@@ -75,12 +75,12 @@ pub fn result_of(game: Game, finished: Round, who: Neighbor) -> Int {
 pub fn standing(game: Game, finished: Round, who: Neighbor) -> (Int, Int) {
   yard = finished.yard
   lead = 2 * yard.dry_points(who) - yard.dry_points(who.next) - yard.dry_points(who.next.next)
-  (result_of(game, finished, who), lead)
+  (result_rank(game, finished, who), lead)
 }
 
 // The worst result that the rest of the round could bring this neighbor, whatever is done in it.
 pub fn sure_result(game: Game, round: Round, who: Neighbor) -> Int {
-  if round.is_over() { return result_of(game, round, who) }
+  if round.is_over() { return result_rank(game, round, who) }
   var worst = 2
   for posted in postings(round) {
     for move in legal_moves(round.yard, round.mover) {

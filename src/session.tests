@@ -5,9 +5,9 @@ import ./computer { Posting }
 import ./game { in_last_round }
 import ./moves { after_move, legal_moves }
 import ./narration { tell_motive }
-import ./referee { close_ending, next_rounds, played, result_of, standing, sure_result }
+import ./referee { close_ending, next_rounds, played, result_rank, standing, sure_result }
 import ./round { turns_each }
-import ./sketch { lane, peg, sketch }
+import ./sketch { all_hung, lane, peg, sketch }
 import ./spectator { announced_deed, follow }
 import ./spelling { spell_move, spell_threat, spell_turn }
 import ./threats { Condition, Penalty }
@@ -128,8 +128,7 @@ test "a preview gives each neighbor's own dry points" {
 }
 
 test "a hint gives the threat that a neighbor would post, and the reason" {
-  var yard = sketch('a', ["a1 cal sheet", "d1 you sheet", "e1 you sheet"])
-  yard.baskets = [[0; 3]; 3]
+  yard = all_hung('a', ["a1 cal sheet", "d1 you sheet", "e1 you sheet"])
   var session = Session { game: Game(0), round: Round(yard, :you, turns: 3) }
   plan = plan_turn(session.game, session.round)
   posting = plan.posting else panic("Cal would soak the sheets unless he's threatened")
@@ -148,14 +147,10 @@ test "a hint says if its threat would pay off without stopping anyone" {
 }
 
 test "typing what the hints say plays a whole game" {
-  var session = started(5), turns = 0
+  var session = started(5), out = List<Text>(), turns = 0
   while not session.is_finished {
     if session.round.is_over() { _ = session.respond("") }
-    hint = session.respond("hint")[0]
-    for line in hint.trim_prefix("Hint: ").split_text(", and then ") {
-      expect session.respond(line)[0].starts_with("You ")
-    }
-
+    session.follow_hint(edit out)
     turns += 1
   }
 
@@ -179,6 +174,12 @@ test "the last shake gives each score and total, and the best total wins, not th
   expect session.is_finished
 }
 
+// A legal move of the player's. It's often a throw, since those set off the most threats.
+fn random_move(edit rng: random.Rng, yard: Yard) -> Move {
+  if rng.below(3) == 0 { return :throw(rng.below(5)) }
+  rng.choice(legal_moves(yard, :you)) else panic("passing is always legal")
+}
+
 // All that's printed in a game whose player makes random moves and threats.
 fn random_game(seed: u64) -> List<Text> {
   var rng = random.new(seed), out = List<Text>()
@@ -196,12 +197,7 @@ fn random_game(seed: u64) -> List<Text> {
     }
 
     if rng.below(2) == 0 { out.append(session.respond(spell_threat(threat))) }
-    move = if rng.below(3) == 0 {
-      Move.throw(rng.below(5))
-    } else {
-      rng.choice(legal_moves(session.round.yard, :you)) else panic("passing is always legal")
-    }
-
+    move = random_move(edit rng, session.round.yard)
     before = copy session.round
     reply = session.respond(spell_move(move))
     expect announced_deed(before, reply[0])?.move == move
@@ -255,12 +251,14 @@ fn is_move(verb: Str) -> Bool {
   ["hang", "move", "unpeg", "throw", "pass"].any(stem => verb.starts_with(stem))
 }
 
-// Asks for a hint, and does all that it says.
+// Asks for a hint, and does all that it says. Each part of it has to be accepted.
 fn Session.follow_hint(edit self, edit out: List<Text>) {
   advice = @respond("hint")
   out.extend(advice)
   for line in advice[0].trim_prefix("Hint: ").split_text(", and then ") {
-    out.append(@respond(line))
+    reply = @respond(line)
+    expect reply[0].starts_with("You ")
+    out.append(reply)
   }
 }
 
@@ -274,8 +272,9 @@ fn hinted_until_last_turn(seed: u64, edit out: List<Text>) -> Session {
   session
 }
 
-// The digests are of what the game printed when nobody played to win at all.
-test "playing to win changes nothing that's printed before Cal's last turn" {
+// The digests pin down how everyone plays for the lead in a round, and all that's printed
+// meanwhile. Only a change that's meant to alter one of those should need new ones.
+test "a game of hinted turns prints just what was recorded, up to Cal's last turn" {
   set_time_limit(120s)
   (seed, digest) = each(
     (225, "dac6249373ec907dfbb1b88e443b32ad58d3f309289743ea6552146e76fad568"),
@@ -287,10 +286,6 @@ test "playing to win changes nothing that's printed before Cal's last turn" {
   prompt = out.find_last_where(line => line.starts_with("> Your turn 3")) else panic("no prompt")
   until_cal = out[prompt..].find_where(line => line.starts_with("Cal ")) else panic("Cal is next")
   expect codec.hex(sha256.sha256(out[..prompt + until_cal].join("\n"))) == digest
-}
-
-fn all_hung(dog: Char, washing: [Str]) -> Yard {
-  Yard { ..sketch(dog, washing), baskets: [[0; 3]; 3] }
 }
 
 // The last round with this many turns left. Everyone has passed so far, and posted these threats.
@@ -335,7 +330,7 @@ test "Bea judges her last move once the threats that it sets off have fired" {
   expect end.totals() == [26, 27, 19]
 }
 
-test "Bea wins from where she lost with seed 225" {
+test "Bea finds a winning last move in a crowded yard, under a threat of mine" {
   var yard = sketch('b', [
     "a2 cal shirt", "a3 bea sock", "b1 bea shirt", "b2 you sock", "b3 cal sheet",
     "d1 you shirt", "d2 you sheet", "e1 bea sheet", "e2 cal sock",
@@ -361,7 +356,7 @@ test "the last hint finds the only choice that wins outright" {
   expect out.last() == "You win, with the driest washing in the yard!"
 }
 
-test "the last hint gets at least a share of the win from where it lost with seed 401" {
+test "the last hint finds at least a share of the win in a crowded yard, under two threats" {
   var yard = sketch('a', [
     "a1 you sock", "a2 bea sock", "a3 cal sock", "c1 cal sheet", "c2 you sheet",
     "c3 cal sock", "d1 bea sheet", "d2 you shirt", "e1 cal shirt", "e2 bea shirt",
@@ -416,7 +411,7 @@ test "with seed 101, Cal wins outright whatever Bea and I post and play" {
   session = hinted_until_last_turn(101, edit out)
   expect session.round.turns_left == 2
   for end in next_rounds(session.round).flat_map(next_rounds) {
-    expect result_of(session.game, end, :cal) == 2
+    expect result_rank(session.game, end, :cal) == 2
   }
 }
 
@@ -530,7 +525,7 @@ test "a turn that stops short after an ignored word gets advice, and doesn't pos
   expect seven(["pass", "pass", "pass", "pass"]).look(line) == unfinished_advice
 }
 
-test "those words are still ignored everywhere else" {
+test "a word such as then is ignored inside a threat, before or after a move, and in try" {
   var session = seven()
   reply = session.respond("threat if bea hides then throw")
   expect reply[0].starts_with("You threaten Bea:") and reply[1].starts_with("> Your turn 1 of 4")
@@ -690,7 +685,7 @@ test "a look ahead with no move, or weighing with a threat, gets one line of adv
 }
 
 // The move that these lines say that a neighbor chose, as it would be typed.
-fn told_move(printed: [Text], who: Str) -> Text {
+fn move_chosen_by(who: Str, printed: [Text]) -> Text {
   for line in printed {
     if not line.starts_with("{who} ") { continue }
     match line.trim_suffix(".").words().list()[1..] {
@@ -721,13 +716,13 @@ fn Session.model_row(take self, threat: Str, move: Move) -> ModelRow? {
   is_shared = last.starts_with("You and") or last.starts_with("All three")
   ModelRow {
     threat,
-    cells: "{told_move(printed, "Bea")} {told_move(printed, "Cal")} {fires} {you} {bea} {cal}",
+    cells: "{move_chosen_by("Bea", printed)} {move_chosen_by("Cal", printed)} {fires} {you} {bea} {cal}",
     result: if last.starts_with("You win") { 2 } else if is_shared { 1 } else { 0 },
     lead: 2 * you - bea - cal,
   }
 }
 
-// The table below its heading, worked out from the ticket's words, with single spaces.
+// The table below its heading, with single spaces, worked out from README.md and NOTES.md.
 fn Session.model_table(self, move: Move) -> List<Text> {
   quiet = @model_row("none", move) else panic("no threat is always allowed")
   var rows: List<ModelRow> = [quiet], same = 0
@@ -784,14 +779,15 @@ const semicolon_advice: List<Text> = [
   "Only turns go between semicolons, as in: hang sheet a1; throw d",
 ]
 
-fn told_moves(reply: [Text]) -> List<Text> {
+// The lines of a reply that tell of a move that somebody chose.
+fn move_sentences(reply: [Text]) -> List<Text> {
   reply.filter(line => line.words().get(1) is some(verb) and is_move(verb))
 }
 
 test "a list prints each turn with its picture, and then one prompt" {
   var session = seven(), apart = seven()
   reply = session.respond(each("hang sheet a1; hang shirt c1", "HANG SHEET A1;hang shirt on c1"))
-  expect told_moves(reply) == [
+  expect move_sentences(reply) == [
     "You hang a sheet on a1.",
     "Bea hangs a sheet on a2.",
     "Cal hangs a sheet on b1.",
@@ -809,7 +805,7 @@ test "a turn in a list can post my threat" {
   var session = seven()
   reply = session.respond("threat bea hides unpeg, and then hang sheet a1; hang shirt c1")
   expect reply[0].starts_with("You threaten Bea:") and reply[3].starts_with("!! Your threat fires")
-  expect told_moves(reply) == [
+  expect move_sentences(reply) == [
     "You hang a sheet on a1.",
     "Bea hangs a sheet on a2.",
     "Cal hangs a sheet on a1.",
@@ -931,7 +927,7 @@ test "a list that stops for a new threat says so, and I can then type the turn a
   expect reply[0].starts_with("You throw") and reply[1].starts_with("!! Cal's threat fires")
 }
 
-test "it says so too if the new threat would only be set off through a chain" {
+test "a list says why it stops even if the new threat would only be set off through a chain" {
   var session = started(256)
   _ = session.respond("hang shirt a1; hang sheet e1")
   expect session.respond("hang shirt c3; unpeg a1").last_items(4) == [
@@ -1038,12 +1034,7 @@ fn Session.model_list(edit self, turns: [Text]) -> List<Text> {
 fn random_list(edit rng: random.Rng, round: Round) -> List<Text> {
   var trial = copy round.yard, turns = List<Text>()
   for _ in 0..2 + rng.below(4) {
-    move = if rng.below(3) == 0 {
-      Move.throw(rng.below(5))
-    } else {
-      rng.choice(legal_moves(trial, :you)) else panic("passing is always legal")
-    }
-
+    move = random_move(edit rng, trial)
     threat = if rng.below(6) == 0 { rng.choice(possible_threats(round)) } else { none }
     turns.push(spell_turn(Choice { threat, move }))
     trial = after_move(trial, :you, move)

@@ -21,3 +21,8 @@ pub fn sketch(dog: Char, washing: [Str]) -> Yard {
 
   drawn
 }
+
+// The same, with nothing left in any basket.
+pub fn all_hung(dog: Char, washing: [Str]) -> Yard {
+  Yard { ..sketch(dog, washing), baskets: [[0; 3]; 3] }
+}

@@ -126,11 +126,11 @@ fn Spectator.shake(edit self) {
     @round = next
     @open_round()
   } else {
-    @due.append(["", result_of(@game)])
+    @due.append(["", expected_verdict(@game)])
   }
 }
 
-fn result_of(game: Game) -> Text {
+fn expected_verdict(game: Game) -> Text {
   [first, second, third] = Neighbor.all.sorted_by(who => -game.score(who)) else panic("three play")
   if game.score(first) > game.score(second) {
     "{does(first, "win")}, with the driest washing in the yard!"
