@@ -14,7 +14,7 @@ import ./trials { after_playing, after_posting, possible_threats, try_turn }
 import ./weighing { Comparison, Effect, Replies, Row, compare, effect_of, is_best_first }
 import ./yard { Neighbor, neighbor_count }
 
-part session/turns, session/rounds, session/lists, session/looking_ahead
+part session/turns, session/neighbors, session/rounds, session/lists, session/looking_ahead
 part session/announcements, session/obedience
 
 const help: Str = embed "help.txt"
@@ -129,7 +129,7 @@ fn Session.obey(edit self, command: Command, edit out: List<Text>) {
     :preview(choice) => out.append(@preview(choice))
     :foresee(choice) => out.append(@foresee(choice))
     :weigh(move) => out.append(@weigh(move).draw())
-    :hint => out.append(tell_hint(plan_turn(@game, @round)))
+    :hint => out.append(@hint())
     :proceed => if @round.is_over() {
       @round = @game.next_round() else panic("the last shake finishes the session")
       @open_round(edit out)
