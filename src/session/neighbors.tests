@@ -42,8 +42,7 @@ test "a hint gives the threat that a neighbor would post, and the reason" {
 }
 
 test "a hint says if its threat would pay off without stopping anyone" {
-  var session = started(67)
-  for line in ["hang sheet d1", "hang sheet e1", "hang shirt a1"] { _ = session.respond(line) }
+  session = started(67, ["hang sheet d1", "hang sheet e1", "hang shirt a1"])
   expect session.look("hint") == [
     "Hint: threat cal splashes unpeg, and then move d1 a3",
     "  You reckon that won't stop Cal, but will pay off anyway.",
