@@ -24,22 +24,16 @@ None.
 
 These are the ones that neither SPEC.md nor README.md gives.
 
-### Rounds and threats
+### Moves and threats
 
-- I start the first round, Bea the second and Cal the third. Turns go from me to Bea to Cal.
-- Each round deals everyone the same three or four garments, and starts the dog in a random lane. Washing left in a basket scores nothing.
-- After a shake, the game waits for an empty line or `next`.
-- A tie for the highest total is a shared win.
 - The ball may be thrown to the lane that the dog is in. That still counts as a throw.
 - Moving a garment from one peg to another that's also behind the maker's counts as hiding.
-- A threat that hasn't fired lapses when the dog shakes.
 - A threat that has been set off fires even if an earlier one undoes the offense. One with nothing to act on still counts as firing, in `weigh` too, and is spent.
 - A penalty is aimed when it fires, and costs its maker no turn. The "best" garment is the one that would score most if dry, and the lane nearest to a wins a tie.
 
 ### Typing
 
 - Commands ignore case, and the words at, if, on, then and to. A comma and the word "and" are only allowed between a threat and its move.
-- A line has no length limit.
 - A mistyped line gets one line of advice, even between rounds or if its other half would be refused. A look ahead with no move is mistyped, and so is `weigh` with a threat, or a threat that's followed by an ignored word and no move.
 - In a list, a part that would get advice on a line of its own gets that advice, even a look ahead such as `try throw z`. Only a well-typed command that isn't a turn, or an empty part, gets the advice about semicolons.
 - If both halves of a turn would be refused, I'm told about the threat.
