@@ -14,6 +14,8 @@ import ./trials { after_playing, after_posting, possible_threats, try_turn }
 import ./weighing { Comparison, Effect, Replies, Row, compare, effect_of, is_best_first }
 import ./yard { Neighbor, neighbor_count }
 
+// This file only hands each command on. The first line's parts carry it out, and the second's
+// define the terms that the claims use.
 part session/turns, session/neighbors, session/rounds, session/lists, session/looking_ahead
 part session/announcements, session/obedience
 
