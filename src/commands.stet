@@ -4,8 +4,6 @@ import ./round { Choice }
 import ./threats { Condition, Penalty, Threat }
 import ./yard { Kind, Lane, Line, Neighbor, Peg }
 
-part proofs/lone_threat
-
 pub type Command =
   | play(Choice)
   | play_list(List<Choice>)
@@ -86,10 +84,7 @@ fn parse_command(line: Str) -> Command {
       (threat, rest) = parse_threat(words[1..])
 
       // Even filler after the penalty shows that a move was meant to follow.
-      if rest.is_empty() and last_word(lowered) == threat.penalty.name {
-        proof penalty_is_only_last(lowered.words().list(), threat)
-        return :post(threat)
-      }
+      if rest.is_empty() and last_word(lowered) == threat.penalty.name { return :post(threat) }
 
       :play(Choice { threat, move: parse_joined_move(rest, if_no_move: :turn) })
     }
